@@ -1,0 +1,51 @@
+const example: Str = embed "../examples/app.json"
+
+// Says what's wrong with the example once `before` is replaced by `after`.
+fn refusal(before: Str, after: Str) -> Text {
+  json.decode_strict<App>(example.replace(before, after)).validate() catch e { return "{e}" }
+  "accepted"
+}
+
+test "the example is valid" {
+  app = json.decode_strict<App>(example)
+  app.validate()
+  expect app.is_identifier("email") and not app.is_identifier("taps")
+  expect app.is_service("maps") and not app.is_service("gps")
+}
+
+test "a misspelled name is refused" {
+  expect refusal(`["login"]`, `["logon"]`) == "feature 'accounts' has unknown module 'logon'"
+  expect refusal(`"to": "maps"`, `"to": "map"`) == "module 'gps' sends to unknown module 'map'"
+  expect refusal(`["camera_frames"]`, `["x"]`) == "module 'scanner' names unknown data 'x'"
+  expect refusal(`["crashes"]`, `["x"]`) == "module 'shell' names unknown data 'x'"
+  expect refusal(`["orders", "position"]`, `["x"]`) == "module 'banners' names unknown data 'x'"
+  expect refusal(`"makes": "interests"`, `"makes": "x"`)
+    == "module 'banners' names unknown data 'x'"
+}
+
+test "every module on the phone can be turned on, and a feature has no services" {
+  expect refusal(`["scanner"]`, `[]`) == "module 'scanner' is in no feature, and isn't always on"
+  expect refusal(`["scanner"]`, `["scanner", "maps"]`)
+    == "feature 'coupons' has the service 'maps', which only a brand can turn on"
+}
+
+test "only the phone collects, and only services have purposes" {
+  expect refusal(`["statistics"]`, `[]`) == "module 'metrics' runs outside, so it needs a purpose"
+  expect refusal(`["statistics"]`, `["statistics"], "collects": ["taps"]`)
+    == "module 'metrics' runs outside, so it can't collect: say which module sends it that data"
+  expect refusal(`["camera_frames"]`, `[], "purposes": ["fun"]`)
+    == "module 'scanner' runs on the phone, so it can't have purposes"
+}
+
+test "a send has to make sense" {
+  expect refusal(`"to": "maps"`, `"to": "gps"`) == "module 'gps' sends to itself"
+  expect refusal("daily totals", " ") == "module 'events' has to name the step that removes a link"
+  expect refusal(`"to": "ad_network"`, `"to": "ad_network", "unlinked_by": "hashing"`)
+    == "module 'banners' can't unlink a message that holds the identifier 'ad_id'"
+}
+
+test "a second module of the same name doesn't replace the first" {
+  expect json.decode_strict<App>(example.replace(`"scanner": {`, `"gps": {`)) fails json.Error {
+    ..,
+  }
+}
