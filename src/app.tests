@@ -1,13 +1,16 @@
-const example: Str = embed "../examples/app.json"
+import ./samples
 
 // Says what's wrong with the example once `before` is replaced by `after`.
 fn refusal(before: Str, after: Str) -> Text {
-  json.decode_strict<App>(example.replace(before, after)).validate() catch e { return "{e}" }
+  json.decode_strict<App>(samples.app_json.replace(before, after)).validate() catch e {
+    return "{e}"
+  }
+
   "accepted"
 }
 
 test "the example is valid" {
-  app = json.decode_strict<App>(example)
+  app = samples.app()
   app.validate()
   expect app.is_identifier("email") and not app.is_identifier("taps")
   expect app.is_service("maps") and not app.is_service("gps")
@@ -45,7 +48,7 @@ test "a send has to make sense" {
 }
 
 test "a second module of the same name doesn't replace the first" {
-  expect json.decode_strict<App>(example.replace(`"scanner": {`, `"gps": {`)) fails json.Error {
-    ..,
-  }
+  expect json.decode_strict<App>(
+    samples.app_json.replace(`"scanner": {`, `"gps": {`)
+  ) fails json.Error { .. }
 }

@@ -1,0 +1,47 @@
+// One client's version of the app, and the modules that it turns on.
+import json { Json }
+import ./app { App, invalid }
+
+// Neither list has a default, since a brand that forgot one would get too short a label.
+pub data Brand { name: Text, features: List<Text>, services: List<Text> }
+
+pub Brand is Json
+
+pub fn Brand.validate(self, app: App) {
+  for feature in @features {
+    if not app.features.has(feature) { fail invalid("unknown feature '{feature}'") }
+  }
+
+  for service in @services {
+    if not app.is_service(service) { fail invalid("unknown service '{service}'") }
+  }
+}
+
+pub spec fn Brand.enables(self, app: App, name: Text) -> Bool {
+  app.modules.get(name) is some(module)
+    and (module.always_on or @services.has(name) or any_turns_on(app, @features, name))
+}
+
+spec fn any_turns_on(app: App, features: [Text], name: Text) -> Bool {
+  any feature in features { app.features.get(feature) is some(names) and names.has(name) }
+}
+
+pub fn Brand.enabled_modules(self, app: App) -> Set<Text> {
+  claim every name: Text { result.has(name) == @enables(app, name) }
+
+  var chosen = Set.of(@services)
+  for at, feature in @features {
+    invariant every name: Text {
+      chosen.has(name) == (@services.has(name) or any_turns_on(app, @features[..at], name))
+    }
+
+    if app.features.get(feature) is some(names) { chosen.extend(names) }
+  }
+
+  var enabled = Set<Text>()
+  for name, module in app.modules {
+    if module.always_on or chosen.has(name) { enabled.add(name) }
+  }
+
+  enabled
+}
