@@ -1,0 +1,101 @@
+// The single steps by which data, or a link to a person, gets from one place to the next.
+import ./app { App, Combination, Send }
+
+// One kind of data, in one module.
+pub data Place { module: Text, data: Text }
+
+pub data Hop { from: Place, to: Place, how: How }
+
+pub type How =
+  | sent
+  | sent_unlinked(Text)  // This holds the name of the step that removes the link.
+  | made
+  | joined
+  | sent_with  // The two kinds of data are in one message, and `to` is at its receiver.
+
+pub table moves_data(how: How) -> Bool {
+  :sent or :sent_unlinked(_) or :made => true
+  :joined or :sent_with               => false
+}
+
+pub table passes_link(how: How) -> Bool {
+  :sent or :made or :joined or :sent_with => true
+  :sent_unlinked(_)                       => false
+}
+
+// Whether the developers described this hop, whichever modules are enabled.
+pub spec fn is_described(app: App, hop: Hop) -> Bool {
+  app.modules.get(hop.from.module) is some(module)
+    and ((any send in module.sends { is_in_send(send, hop) })
+      or (any combination in module.combines { is_in_combination(combination, hop) }))
+}
+
+spec fn is_in_send(send: Send, hop: Hop) -> Bool {
+  is_same_data = hop.from.data == hop.to.data
+  hop.to.module == send.to and send.data.has(hop.from.data) and match hop.how {
+    :sent => is_same_data and send.unlinked_by is none
+    :sent_unlinked(step) => is_same_data and send.unlinked_by == step
+    :sent_with => not is_same_data and send.data.has(hop.to.data) and send.unlinked_by is none
+    :made | :joined => false
+  }
+}
+
+spec fn is_in_combination(combination: Combination, hop: Hop) -> Bool {
+  hop.to.module == hop.from.module and combination.data.has(hop.from.data) and match hop.how {
+    :made => combination.makes == hop.to.data
+    :joined => hop.from.data != hop.to.data and combination.data.has(hop.to.data)
+    :sent | :sent_unlinked(_) | :sent_with => false
+  }
+}
+
+// Lists the hops that the developers described from one place.
+pub fn hops_from(app: App, from: Place) -> List<Hop> {
+  claim every hop: Hop {
+    result.has(hop) == (hop.from == from and is_described(app, hop))
+  }
+
+  module = app.modules.get(from.module) else return []
+  module.sends.flat_map(send => send_hops(send, from))
+    + module.combines.flat_map(combination => combination_hops(combination, from))
+}
+
+fn send_hops(send: Send, from: Place) -> List<Hop> {
+  claim every hop: Hop {
+    result.has(hop) == (hop.from == from and is_in_send(send, hop))
+  }
+
+  if not send.data.has(from.data) { return [] }
+  to = Place { module: send.to, data: from.data }
+  if send.unlinked_by is some(step) { return [Hop { from, to, how: :sent_unlinked(step) }] }
+  var hops = hops_to_others(from, send.to, send.data, :sent_with)
+  hops.push(Hop { from, to, how: :sent })
+  hops
+}
+
+fn combination_hops(combination: Combination, from: Place) -> List<Hop> {
+  claim every hop: Hop {
+    result.has(hop) == (hop.from == from and is_in_combination(combination, hop))
+  }
+
+  if not combination.data.has(from.data) { return [] }
+  var hops = hops_to_others(from, from.module, combination.data, :joined)
+  if combination.makes is some(made) {
+    hops.push(Hop { from, to: Place { module: from.module, data: made }, how: :made })
+  }
+
+  hops
+}
+
+fn hops_to_others(from: Place, module: Text, group: [Text], how: How) -> List<Hop> {
+  claim every hop: Hop {
+    result.has(hop)
+      == (hop.from == from
+        and hop.how == how
+        and hop.to.module == module
+        and group.has(hop.to.data)
+        and hop.to.data != from.data)
+  }
+
+  others = group.filter(data => data != from.data)
+  others.map(data => Hop { from, to: Place { module, data }, how })
+}
