@@ -1,0 +1,68 @@
+import ./app { Combination, Send }
+import ./samples
+
+fn state(app: App, features: List<Text>, module: Str, data: Str) -> Str {
+  traced = trace(app, samples.brand(features, ["metrics", "ad_network"]).enabled_modules(app))
+  place = Place { module, data }
+  if traced.is_linked(place) {
+    "linked"
+  } else if traced.holds(place) {
+    "unlinked"
+  } else {
+    "absent"
+  }
+}
+
+test "data doesn't pass through a disabled module" {
+  app = samples.app()
+  expect state(app, ["store_finder"], "ad_network", "interests") == "absent"
+  expect state(app, ["store_finder"], "maps", "position") == "absent"
+  expect state(app, ["ads"], "ad_network", "interests") == "absent"
+}
+
+test "data that's joined to an identifier stays linked downstream" {
+  app = samples.app()
+  expect state(app, [], "metrics", "taps") == "unlinked"
+  expect state(app, ["accounts"], "metrics", "taps") == "linked"
+  expect state(app, ["accounts"], "shell", "taps") == "unlinked"
+}
+
+test "a message links what's in it, and a service can join two messages" {
+  app = samples.app()
+  expect state(app, ["ads", "shop"], "banners", "interests") == "unlinked"
+  expect state(app, ["ads", "shop"], "ad_network", "interests") == "linked"
+  expect state(app, ["shop"], "backend", "orders") == "unlinked"
+  expect state(app, ["shop", "accounts"], "backend", "orders") == "linked"
+}
+
+test "a declared step removes a link, until the data is joined again" {
+  var app = samples.app()
+  expect state(app, ["shop", "accounts"], "events", "orders") == "linked"
+  expect state(app, ["shop", "accounts"], "metrics", "orders") == "unlinked"
+  app.modules["metrics"].combines.push(Combination { data: ["taps", "orders"] })
+  expect state(app, ["shop", "accounts"], "metrics", "orders") == "linked"
+}
+
+test "a message doesn't link data that its sender lacks" {
+  var app = samples.app()
+  app.modules["login"].sends.push(Send { data: ["email", "crashes"], to: "crash_desk" })
+  expect state(app, ["accounts"], "crash_desk", "email") == "linked"
+  expect state(app, ["accounts"], "crash_desk", "crashes") == "unlinked"
+}
+
+test "data that's made from linked data is linked, and an identifier can be made" {
+  var app = samples.app()
+  app.modules["events"].combines.push(Combination { data: ["taps"], makes: "interests" })
+  app.modules["shell"].combines.push(Combination { data: ["crashes"], makes: "ad_id" })
+  expect state(app, [], "events", "interests") == "unlinked"
+  expect state(app, ["accounts"], "events", "interests") == "linked"
+  expect state(app, [], "shell", "ad_id") == "linked"
+}
+
+test "a link is explained from where its identifier was collected" {
+  app = samples.app()
+  traced = trace(app, samples.brand(["accounts"], ["metrics"]).enabled_modules(app))
+  link = traced.link_to(Place { module: "metrics", data: "taps" }) else panic("it's linked")
+  expect link.identifier.start == Place { module: "login", data: "account_id" }
+  expect (link.identifier.hops + link.spread.hops).map(hop => hop.how) == [:sent, :joined, :sent]
+}
