@@ -1,0 +1,83 @@
+// The rules, worded on the developers' own description, so that they don't rest on how it's cut
+// into hops.
+import ./app { Combination, Send }
+import ./hops { Hop, Place }
+import ./reach { Route }
+import ./trace { Trace, is_real_path }
+
+pub proof fn disabled_modules_hold_nothing(traced: Trace, place: Place) {
+  require not traced.enabled.has(place.module)
+
+  claim not traced.holds(place) and not traced.is_linked(place)
+}
+
+pub proof fn every_real_path_is_followed(traced: Trace, path: Route, end: Place) {
+  require is_real_path(traced.app, traced.enabled, path, end)
+
+  claim traced.holds(end)
+
+  prove every count in 0..=path.hops.size { traced.holds(path.place_after(count)) }
+}
+
+pub proof fn identifiers_are_linked(traced: Trace, place: Place) {
+  require traced.holds(place) and traced.app.data.get(place.data) is some(:identifier)
+
+  claim traced.is_linked(place)
+}
+
+// What a module sends arrives. Unless a declared step removes the link, it arrives linked if it, or
+// anything else in the message, was linked.
+pub proof fn links_survive_a_send(
+  traced: Trace,
+  module: Text,
+  send: Send,
+  data: Text,
+  other: Text,
+) {
+  require traced.app.modules.get(module) is some(sender) and sender.sends.has(send)
+  require traced.enabled.has(send.to)
+  require send.data.has(data) and send.data.has(other)
+  require traced.holds(Place { module, data })
+
+  claim traced.holds(Place { module: send.to, data })
+  claim if send.unlinked_by is none and traced.is_linked(Place { module, data: other }) {
+    traced.is_linked(Place { module: send.to, data })
+  }
+
+  from = Place { module, data }
+  to = Place { module: send.to, data }
+  if send.unlinked_by is some(step) {
+    prove hops.is_described(traced.app, Hop { from, to, how: :sent_unlinked(step) })
+  } else {
+    prove hops.is_described(traced.app, Hop { from, to, how: :sent })
+    prove data == other or hops.is_described(traced.app, Hop {
+      from: Place { module, data: other },
+      to,
+      how: :sent_with,
+    })
+  }
+}
+
+// If one part of a combination is linked, so are its other parts and what it makes.
+pub proof fn links_survive_a_combination(
+  traced: Trace,
+  module: Text,
+  combination: Combination,
+  data: Text,
+  other: Text,
+) {
+  require traced.app.modules.get(module) is some(combiner) and combiner.combines.has(combination)
+  require combination.data.has(other) and traced.is_linked(Place { module, data: other })
+  require combination.makes == data
+    or (combination.data.has(data) and traced.holds(Place { module, data }))
+
+  claim traced.is_linked(Place { module, data })
+
+  from = Place { module, data: other }
+  to = Place { module, data }
+  prove if combination.makes == data {
+    hops.is_described(traced.app, Hop { from, to, how: :made })
+  } else {
+    data == other or hops.is_described(traced.app, Hop { from, to, how: :joined })
+  }
+}
