@@ -1,0 +1,76 @@
+// A store's disclosure definitions, which put the app's data and purposes in the store's words.
+import json { Json }
+import ./app { App, invalid }
+import ./hops { Place }
+
+pub data Store {
+  name: Text,
+  data_types: Map<Text, List<Text>>,  // The app's data that each of the store's types covers.
+  purposes: Map<Text, List<Text>>,    // The app's purposes that each of the store's covers.
+  exempt_data: List<Text> = [],
+  exempt_purposes: List<Text> = [],
+}
+
+pub Store is Json
+
+// One line of a label, in the store's words.
+pub data Topic { data_type: Text, purpose: Text }
+
+// Everything has to be either covered or exempt, so that nothing is left off a label by oversight.
+pub fn Store.validate(self, app: App) {
+  for data, _ in app.data { validate_cover("data", data, @data_types, @exempt_data) }
+  for _, module in app.modules {
+    for purpose in module.purposes {
+      validate_cover("purpose", purpose, @purposes, @exempt_purposes)
+    }
+  }
+}
+
+fn validate_cover(kind: Str, name: Text, terms: Map<Text, List<Text>>, exempt: [Text]) {
+  is_covered = not covering(terms, name).is_empty()
+  if is_covered and exempt.has(name) { fail invalid("{kind} '{name}' is both covered and exempt") }
+  if not is_covered and not exempt.has(name) {
+    fail invalid("{kind} '{name}' is neither covered nor exempt")
+  }
+}
+
+// Whether the store wants this topic disclosed if data gets to this place.
+pub spec fn Store.calls_for(self, app: App, place: Place, topic: Topic) -> Bool {
+  app.modules.get(place.module) is some(module)
+    and module.runs is :outside
+    and covers(@data_types, topic.data_type, place.data)
+    and any purpose in module.purposes { covers(@purposes, topic.purpose, purpose) }
+}
+
+spec fn covers(terms: Map<Text, List<Text>>, term: Text, name: Text) -> Bool {
+  terms.get(term) is some(names) and names.has(name)
+}
+
+// The list may repeat a topic.
+pub fn Store.topics_for(self, app: App, place: Place) -> List<Topic> {
+  claim every topic: Topic { result.has(topic) == @calls_for(app, place, topic) }
+
+  module = app.modules.get(place.module) else return []
+  if module.runs is :phone { return [] }
+  purposes = module.purposes.flat_map(purpose => covering(@purposes, purpose))
+  covering(@data_types, place.data).flat_map(data_type => paired(data_type, purposes))
+}
+
+fn paired(data_type: Text, purposes: [Text]) -> List<Topic> {
+  claim every topic: Topic {
+    result.has(topic) == (topic.data_type == data_type and purposes.has(topic.purpose))
+  }
+
+  purposes.map(purpose => Topic { data_type, purpose })
+}
+
+fn covering(terms: Map<Text, List<Text>>, name: Text) -> List<Text> {
+  claim every term: Text { result.has(term) == covers(terms, term, name) }
+
+  var found = List<Text>()
+  for term, names in terms {
+    if names.has(name) { found.push(term) }
+  }
+
+  found
+}
