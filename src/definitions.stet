@@ -74,3 +74,10 @@ fn covering(terms: Map<Text, List<Text>>, name: Text) -> List<Text> {
 
   found
 }
+
+// A key that sorts the store's own topics as its definitions list them.
+pub fn Store.rank(self, topic: Topic) -> (Int, Int) {
+  data_type = @data_types.position(topic.data_type) else panic("the type is one of the store's")
+  purpose = @purposes.position(topic.purpose) else panic("the purpose is one of the store's")
+  (data_type, purpose)
+}
