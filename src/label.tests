@@ -1,4 +1,5 @@
-import ./app { App, Send }
+import ./app { App, Module, Send }
+import ./model { World }
 import ./samples
 import ./trace { trace }
 
@@ -34,4 +35,31 @@ test "a topic that arises both unlinked and linked is listed once, with the link
     == ["Purchase History/App Functionality/true"]
   disclosure = label[Topic { data_type: "Purchase History", purpose: "App Functionality" }]
   expect disclosure.path.hops.map(hop => hop.to.module) == ["backend"]
+}
+
+fn derived(world: World) -> Label {
+  derive(trace(world.app, world.brand.enabled_modules(world.app)), world.store)
+}
+
+test "a label agrees with the model" (seed: u64) {
+  world = model.random_world(seed)
+  world.app.validate()
+  world.store.validate(world.app)
+  expect derived(world).map((topic, disclosure) => (topic, disclosure.is_linked()))
+    == world.label().into_list()
+}
+
+test "emptying the disabled modules changes neither the label nor its paths" (seed: u64) {
+  world = model.random_world(seed)
+  var emptied = copy world
+  for name, _ in world.app.modules {
+    if not world.is_on(name) { emptied.app.modules[name] = Module { runs: :phone } }
+  }
+
+  expect derived(emptied) == derived(world)
+}
+
+test "the random apps have both linked and unlinked disclosures, often" {
+  labels = List.filled_by(200, seed => model.random_world(u64(seed)).label().values())
+  expect labels.count(label => label.has(true) and label.has(false)) >= 20
 }

@@ -1,0 +1,134 @@
+// Small random apps, and a slow model of their labels that calls none of the real code.
+import random
+import ./app { App, Combination, Kind, Module, Send }
+import ./brand { Brand }
+import ./definitions { Store, Topic }
+
+pub data World { app: App, store: Store, brand: Brand }
+
+const all_data: List<Text> = ["id", "a", "b", "c"]
+const plain_data: List<Text> = ["a", "b", "c"]
+const phone_modules: List<Text> = ["m1", "m2", "m3", "m4", "m5"]
+const services: List<Text> = ["s1", "s2", "s3"]
+const features: List<Text> = ["f1", "f2", "f3", "f4"]
+
+fn some_of(edit rng: random.Rng, names: [Text], percent: Int) -> List<Text> {
+  names.filter(_ => rng.below(100) < percent)
+}
+
+fn one_of(edit rng: random.Rng, names: [Text]) -> Text { names[rng.below(names.size)] }
+
+fn random_module(edit rng: random.Rng, name: Text) -> Module {
+  var module = Module { runs: :phone, always_on: rng.below(8) == 0 }
+  if services.has(name) {
+    module.runs = :outside
+    module.purposes = [one_of(edit rng, ["p", "q", "r"]), one_of(edit rng, ["p", "q", "r"])]
+  } else {
+    module.collects = some_of(edit rng, plain_data, 50) + some_of(edit rng, ["id"], 30)
+  }
+
+  for _ in 0..rng.below(2) {
+    var combination = Combination { data: some_of(edit rng, all_data, 50) }
+    if rng.below(3) == 0 { combination.makes = one_of(edit rng, all_data) }
+    module.combines.push(combination)
+  }
+
+  for _ in 0..2 + rng.below(3) {
+    // Services are listed twice, so that more data leaves the phone.
+    to = one_of(edit rng, (phone_modules + services + services).filter(other => other != name))
+    module.sends.push(
+      if rng.below(4) == 0 {
+        Send { data: some_of(edit rng, plain_data, 50), to, unlinked_by: "totals" }
+      } else {
+        Send { data: some_of(edit rng, all_data, 40), to }
+      }
+    )
+  }
+
+  module
+}
+
+pub fn random_world(seed: u64) -> World {
+  var rng = random.new(seed)
+  var app = App { data: Map.of(plain_data, name => (name, Kind.plain)), modules: Map() }
+  app.data["id"] = :identifier
+  for name in phone_modules + services { app.modules[name] = random_module(edit rng, name) }
+  for feature in features { app.features[feature] = some_of(edit rng, phone_modules, 15) }
+  for name in phone_modules { app.features[one_of(edit rng, features)].push(name) }
+
+  store = Store {
+    name: "Store",
+    data_types: Map.of_pairs([("I", ["id"]), ("A", ["a"]), ("AB", ["a", "b"])]),
+    purposes: Map.of_pairs([("P", ["p"]), ("PQ", ["p", "q"])]),
+    exempt_data: ["c"],
+    exempt_purposes: ["r"],
+  }
+
+  brand = Brand {
+    name: "Brand",
+    features: some_of(edit rng, features, 80),
+    services: some_of(edit rng, services, 85),
+  }
+
+  World { app, store, brand }
+}
+
+pub fn World.is_on(self, name: Text) -> Bool {
+  @app.modules[name].always_on
+    or @brand.services.has(name)
+    or @brand.features.any(feature => @app.features[feature].has(name))
+}
+
+// Says, for each module and the data that it holds, whether that's linked.
+type State = Map<(Text, Text), Bool>
+
+fn World.give(self, edit state: State, module: Text, data: Text, is_linked: Bool) {
+  edit linked = state.get_or_insert((module, data), @app.data[data] is :identifier)
+  linked = linked or is_linked
+}
+
+// Runs every enabled module once.
+fn World.round(self, edit state: State) {
+  for name, module in @app.modules {
+    if not @is_on(name) { continue }
+    for data in module.collects { @give(edit state, name, data, false) }
+    for combination in module.combines {
+      present = combination.data.filter(data => state.has((name, data)))
+      is_linked = present.any(data => state[(name, data)])
+      for data in present {
+        @give(edit state, name, data, is_linked)
+        if combination.makes is some(made) { @give(edit state, name, made, is_linked) }
+      }
+    }
+
+    for send in module.sends.filter(send => @is_on(send.to)) {
+      present = send.data.filter(data => state.has((name, data)))
+      is_linked = send.unlinked_by is none and present.any(data => state[(name, data)])
+      for data in present { @give(edit state, send.to, data, is_linked) }
+    }
+  }
+}
+
+// Says whether each topic on the label is linked.
+pub fn World.label(self) -> Map<Topic, Bool> {
+  var state = State()
+  loop {
+    before = copy state
+    @round(edit state)
+    if state == before { break }
+  }
+
+  var label = Map<Topic, Bool>()
+  for data_type, data_names in @store.data_types {
+    for purpose, purpose_names in @store.purposes {
+      for (name, data), is_linked in state {
+        if data_names.has(data) and @app.modules[name].purposes.any(p => purpose_names.has(p)) {
+          edit linked = label.get_or_insert(Topic { data_type, purpose }, false)
+          linked = linked or is_linked
+        }
+      }
+    }
+  }
+
+  label
+}
