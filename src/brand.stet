@@ -1,9 +1,15 @@
 // One client's version of the app, and the modules that it turns on.
 import json { Json }
 import ./app { App, invalid }
+import ./audit { Declaration }
 
 // Neither list has a default, since a brand that forgot one would get too short a label.
-pub data Brand { name: Text, features: List<Text>, services: List<Text> }
+pub data Brand {
+  name: Text,
+  features: List<Text>,
+  services: List<Text>,
+  declared: Map<Text, List<Declaration>> = Map(),  // What the client told each store, by its name.
+}
 
 pub Brand is Json
 

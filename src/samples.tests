@@ -6,6 +6,8 @@ import ./definitions { Store }
 
 pub const app_json: Str = embed "../examples/app.json"
 pub const store_json: Str = embed "../examples/store.json"
+pub const bakery_json: Str = embed "../examples/brands/bakery.json"
+pub const pharmacy_json: Str = embed "../examples/brands/pharmacy.json"
 
 pub fn app() -> App { json.decode_strict<App>(app_json) }
 

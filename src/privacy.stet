@@ -1,0 +1,80 @@
+// The library's entry point. A Labeler answers for any brand of one app, in one store's words.
+import ./app { App, Invalid }
+import ./audit { Finding, findings }
+import ./brand { Brand }
+import ./definitions { Store, Topic }
+import ./hops { Place }
+import ./label { Label, derive }
+import ./proved
+import ./reach { Route }
+import ./removal { Removal, removals }
+import ./trace { Trace, is_real_path, trace }
+
+// Only `new` can make one, so its app and store have been validated.
+pub type Labeler { pub readonly app: App, pub readonly store: Store }
+
+pub type Refusal = bad_app(Invalid) | bad_store(Invalid)
+
+pub fn Labeler.new(take app: App, take store: Store) -> Labeler {
+  app.validate() catch e { fail Refusal.bad_app(e) }
+  store.validate(app) catch e { fail Refusal.bad_store(e) }
+  Labeler { app, store }
+}
+
+// This, like each method below, fails if the brand names a feature or a service that the app lacks.
+pub fn Labeler.trace(self, brand: Brand) -> Trace {
+  brand.validate(@app)
+  trace(@app, brand.enabled_modules(@app))
+}
+
+pub fn Labeler.label(self, brand: Brand) -> Label {
+  spec enabled = brand.enabled_modules(@app)
+
+  // Every disclosure has a real path through the brand's modules.
+  claim if succeeds {
+    every topic, disclosure in result {
+      is_real_path(@app, enabled, disclosure.path, disclosure.place)
+        and @store.calls_for(@app, disclosure.place, topic)
+    }
+  }
+
+  // Every real path that the store asks about has a disclosure.
+  claim if succeeds {
+    every path: Route {
+      every place: Place {
+        every topic: Topic {
+          if is_real_path(@app, enabled, path, place) and @store.calls_for(@app, place, topic) {
+            result.has(topic)
+          }
+        }
+      }
+    }
+  }
+
+  traced = @trace(brand)
+  prove every path: Route {
+    every place: Place {
+      if is_real_path(@app, enabled, path, place) { traced.holds(place) }
+    }
+  } by {
+    if is_real_path(@app, enabled, path, place) {
+      proved.every_real_path_is_followed(traced, path, place)
+    }
+  }
+
+  derive(traced, @store)
+}
+
+// The label is here too, since it has the evidence for what's missing.
+pub data Audit { label: Label, findings: List<Finding> }
+
+// A brand with no entry for this store has declared nothing.
+pub fn Labeler.check(self, brand: Brand) -> Audit {
+  label = @label(brand)
+  Audit { findings: findings(label, brand.declared.get(@store.name) else []), label }
+}
+
+pub fn Labeler.removals(self, brand: Brand) -> List<Removal> {
+  brand.validate(@app)
+  removals(@app, @store, brand)
+}
