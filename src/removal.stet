@@ -74,7 +74,7 @@ fn Variants.joint_drop(edit self, features: [Text], topic: Topic) -> Drop {
   if @linkage([], topic) is not none { return :unavoidable }
   var kept = List<Text>(), removed = List<Text>()
   for feature in features {
-    if @linkage(kept + [feature], topic) is none {
+    if @linkage(copy kept + [feature], topic) is none {
       kept.push(feature)
     } else {
       removed.push(feature)

@@ -1,0 +1,91 @@
+// These tests run the real main on a simulated machine.
+import server/scenarios { CommandResult, run_command, write_file }
+import ./samples
+
+fn with_examples(scene: fn()) {
+  files = [
+    ("app", samples.app_json),
+    ("store", samples.store_json),
+    ("bakery", samples.bakery_json),
+    ("pharmacy", samples.pharmacy_json),
+  ]
+  scenarios.run(main, autostart: false, files: files.map(x => (x.0, x.1.bytes)), scene)
+}
+
+fn refused(message: Str) -> CommandResult {
+  CommandResult { exit_code: 2, stderr: "labels: {message}\n" }
+}
+
+test "label prints each brand's disclosures with their paths" with scenarios {
+  with_examples(() => {
+    write_file("ads", `{"name": "A", "features": ["ads", "shop"], "services": ["ad_network"]}`)
+    expect run_command("label app store bakery ads") == CommandResult {
+      stdout: """
+        Piekarnia Żuraw (App Store)
+          Precise Location
+            App Functionality, not linked
+              path: gps collects position; gps sends position to maps
+          Crash Data
+            App Functionality, not linked
+              path: shell collects crashes; shell sends crashes to crash_desk
+
+        A (App Store)
+          Device ID
+            Third-Party Advertising, linked
+              path: banners collects ad_id; banners sends ad_id to ad_network
+              link: ad_id is an identifier
+          Purchase History
+            App Functionality, not linked
+              path: basket collects orders; basket sends orders to backend
+          Advertising Data
+            Third-Party Advertising, linked
+              path: basket collects orders; basket sends orders to banners; banners makes interests from orders; banners sends interests to ad_network
+              link: banners collects ad_id; banners sends ad_id with interests to ad_network
+          Crash Data
+            App Functionality, not linked
+              path: shell collects crashes; shell sends crashes to crash_desk
+
+        """,
+    }
+  })
+}
+
+test "a type with two purposes has one heading" with scenarios {
+  with_examples(() => {
+    expect run_command("label app store pharmacy").stdout.contains("""
+        Purchase History
+          Analytics, not linked
+            path: basket collects orders; basket sends orders to events; events sends orders to metrics, unlinked by daily totals
+          App Functionality, linked
+            path: basket collects orders; basket sends orders to backend
+            link: login collects account_id; login sends account_id to backend; backend joins account_id to orders
+      """)
+  })
+}
+
+test "an empty label says so, and a name can't forge a line" with scenarios {
+  with_examples(() => {
+    write_file("app", `{"data": {}, "modules": {}}`)
+    write_file("odd", `{"name": "A\nB", "features": [], "services": []}`)
+    expect run_command("label app store odd")
+      == CommandResult { stdout: "A\u{fffd}B (App Store)\n  Nothing to disclose.\n" }
+  })
+}
+
+test "a bad file is named, and nothing is printed for the good ones" with scenarios {
+  with_examples(() => {
+    expect run_command("label app store bakery x") == refused("x: no such file or folder")
+    write_file("x", samples.bakery_json.replace("coupons", "coupon"))
+    expect run_command("label app store bakery x") == refused("x: unknown feature 'coupon'")
+    write_file("x", samples.store_json.replace(`["crashes"]`, "[]"))
+    expect run_command("label app x bakery")
+      == refused("x: data 'crashes' is neither covered nor exempt")
+    write_file("x", samples.app_json.replace(`"to": "maps"`, `"to": "map"`))
+    expect run_command("label x store bakery")
+      == refused("x: module 'gps' sends to unknown module 'map'")
+    write_file("x", samples.app_json.replace(`"sends"`, `"send"`))
+    expect run_command("label x store bakery")
+      == refused("x: modules.shell.send: line 18: send isn't allowed here. Did you mean sends?")
+    expect run_command("label app store").exit_code == 2
+  })
+}

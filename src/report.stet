@@ -1,0 +1,57 @@
+// Words the library's answers for people, as lines of text.
+import ./hops { Hop }
+import ./label { Disclosure, Label }
+import ./reach { Route }
+
+pub fn label_lines(label: Label) -> List<Text> {
+  if label.is_empty() { return ["Nothing to disclose."] }
+  var lines = List<Text>()
+  for data_type, topics in label.keys().group_by(topic => topic.data_type) {
+    lines.push(data_type)
+    for topic in topics {
+      disclosure = label[topic]
+      lines.push("  {topic.purpose}, {linkage(disclosure)}")
+      lines.append(indented(indented(evidence(disclosure))))
+    }
+  }
+
+  lines
+}
+
+pub fn indented(lines: [Text]) -> List<Text> { lines.map(line => "  {line}") }
+
+fn linkage(disclosure: Disclosure) -> Str {
+  if disclosure.is_linked() { "linked" } else { "not linked" }
+}
+
+fn evidence(disclosure: Disclosure) -> List<Text> {
+  var lines: List<Text> = ["path: {story(disclosure.path)}"]
+  if disclosure.link is some(link) {
+    lines.push(
+      if link.spread.hops.is_empty() {
+        "link: {disclosure.place.data} is an identifier"
+      } else {
+        "link: {story(Route { ..link.identifier, hops: link.identifier.hops + link.spread.hops })}"
+      }
+    )
+  }
+
+  lines
+}
+
+fn story(route: Route) -> Text {
+  var story = "{route.start.module} collects {route.start.data}"
+  for hop in route.hops { story.add("; {step(hop)}") }
+  story
+}
+
+fn step(hop: Hop) -> Text {
+  Hop { from, to, how } = hop
+  match how {
+    :sent => "{from.module} sends {from.data} to {to.module}"
+    :sent_unlinked(by) => "{from.module} sends {from.data} to {to.module}, unlinked by {by}"
+    :sent_with => "{from.module} sends {from.data} with {to.data} to {to.module}"
+    :made => "{from.module} makes {to.data} from {from.data}"
+    :joined => "{from.module} joins {from.data} to {to.data}"
+  }
+}
