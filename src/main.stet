@@ -15,6 +15,9 @@ import ./report
 // Derives the privacy label for each brand of an app.
 type Command =
   | label(Files)  // print each label, with the path behind each disclosure
+  // compare what each client declared with its label, and exit with 1 if they differ
+  | check(Files)
+  | drops(Files)  // name the features whose removal would drop each disclosure
 
 data Files { app: cli.File, store: cli.File, brands: Brands }
 
@@ -25,7 +28,7 @@ Files is cli.Cli { app as "APP", store as "STORE", brands as "BRAND" }
 
 fn Command.files(self) -> read Files {
   match self {
-    :label(files) => files
+    :label(files) | :check(files) | :drops(files) => files
   }
 }
 
@@ -54,34 +57,43 @@ fn load_labeler(files: Files) -> Labeler {
   }
 }
 
-fn answer(command: Command, labeler: Labeler, brand: Brand) -> List<Text> {
+data Answer { lines: List<Text>, has_findings: Bool = false }
+
+fn answer(command: Command, labeler: Labeler, brand: Brand) -> Answer {
   match command {
-    :label(_) => report.label_lines(labeler.label(brand))
+    :label(_) => Answer { lines: report.label_lines(labeler.label(brand)) }
+    :check(_) => {
+      audit = labeler.check(brand)
+      Answer { lines: report.audit_lines(audit), has_findings: not audit.findings.is_empty() }
+    }
+    :drops(_) => Answer { lines: report.removal_lines(labeler.removals(brand)) }
   }
 }
 
 // Nothing is printed until every file has been accepted.
-fn run(command: Command) -> Text {
+fn answer_all(command: Command) -> Answer {
   labeler = load_labeler(command.files())
-  var output = ""
+  var all = Answer { lines: [] }
   for file in command.files().brands {
     brand = load<Brand>(file)
-    lines = answer(command, labeler, brand) catch e { fail bad_input(file, e.message) }
-    if not output.is_empty() { output.add("\n") }
-    for line in ["{brand.name} ({labeler.store.name})"] + report.indented(lines) {
-      output.add("{printf.replace_control_chars(line)}\n")
-    }
+    one = answer(command, labeler, brand) catch e { fail bad_input(file, e.message) }
+    if not all.lines.is_empty() { all.lines.push("") }
+    all.lines.push("{brand.name} ({labeler.store.name})")
+    all.lines.append(report.indented(one.lines))
+    if one.has_findings { all.has_findings = true }
   }
 
-  output
+  all
 }
 
 fn main() -> u8 {
   command = cli.read<Command>("labels") catch e { return cli.report(e) }
-  output = run(command) catch e {
+  all = answer_all(command) catch e {
     return io.report(2, "labels: {system.unquoted_line(e.message)}")
   }
 
+  // Names come from clients' files, so they mustn't be able to forge a line.
+  output = all.lines.map(line => "{printf.replace_control_chars(line)}\n").join("")
   io.write_stdout(output) catch e { return io.report(3, "labels: output was lost: {e}") }
-  0
+  if all.has_findings { 1 } else { 0 }
 }

@@ -89,3 +89,64 @@ test "a bad file is named, and nothing is printed for the good ones" with scenar
     expect run_command("label app store").exit_code == 2
   })
 }
+
+test "check exits with 1 if any brand has a finding" with scenarios {
+  with_examples(() => {
+    expect run_command("check app store bakery") == CommandResult {
+      stdout: "Piekarnia Żuraw (App Store)\n  The declarations match the label.\n",
+    }
+
+    expect run_command("check app store pharmacy bakery") == CommandResult {
+      exit_code: 1,
+      stdout: """
+        Apteka Pod Lipą (App Store)
+          missing: Purchase History for Analytics
+            path: basket collects orders; basket sends orders to events; events sends orders to metrics, unlinked by daily totals
+          missing link: Product Interaction for Analytics
+            path: shell collects taps; shell sends taps to events; events sends taps to metrics
+            link: login collects account_id; login sends account_id to events; events joins account_id to taps; events sends taps to metrics
+          needless: Photos or Videos for App Functionality
+
+        Piekarnia Żuraw (App Store)
+          The declarations match the label.
+
+        """,
+    }
+  })
+}
+
+test "check words a needless link and a repeat" with scenarios {
+  with_examples(() => {
+    crashes = `{"data_type": "Crash Data", "purpose": "App Functionality", "linked": true}`
+    write_file("x", samples.bakery_json.replace(`"App Store": [`, `"App Store": [` + crashes + ","))
+    expect run_command("check app store x").stdout.lines()[1..] == [
+      "  needless link: Crash Data for App Functionality",
+      "  repeated: Crash Data for App Functionality",
+    ]
+  })
+}
+
+test "drops says what to remove for each disclosure" with scenarios {
+  with_examples(() => {
+    expect run_command("drops app store pharmacy") == CommandResult {
+      stdout: """
+        Apteka Pod Lipą (App Store)
+          Email Address for App Functionality
+            to drop it, remove accounts
+          User ID for App Functionality
+            to drop it, remove accounts
+          Purchase History for Analytics
+            to drop it, remove shop and delivery together
+          Purchase History for App Functionality
+            to drop it, remove shop and delivery together
+            to unlink it, remove accounts
+          Product Interaction for Analytics
+            it stays even with no features
+            to unlink it, remove accounts
+          Crash Data for App Functionality
+            it stays even with no features
+
+        """,
+    }
+  })
+}

@@ -1,7 +1,11 @@
 // Words the library's answers for people, as lines of text.
+import ./audit { Problem }
+import ./definitions { Topic }
 import ./hops { Hop }
 import ./label { Disclosure, Label }
+import ./privacy { Audit }
 import ./reach { Route }
+import ./removal { Drop, Removal }
 
 pub fn label_lines(label: Label) -> List<Text> {
   if label.is_empty() { return ["Nothing to disclose."] }
@@ -17,6 +21,51 @@ pub fn label_lines(label: Label) -> List<Text> {
 
   lines
 }
+
+pub fn audit_lines(checked: Audit) -> List<Text> {
+  if checked.findings.is_empty() { return ["The declarations match the label."] }
+  var lines = List<Text>()
+  for finding in checked.findings {
+    lines.push("{heading(finding.problem)}: {title(finding.topic)}")
+    if finding.problem is :missing | :missing_link {
+      lines.append(indented(evidence(checked.label[finding.topic])))
+    }
+  }
+
+  lines
+}
+
+table heading(problem: Problem) -> Str {
+  :missing       => "missing"
+  :missing_link  => "missing link"
+  :needless      => "needless"
+  :needless_link => "needless link"
+  :repeated      => "repeated"
+}
+
+pub fn removal_lines(removals: [Removal]) -> List<Text> {
+  if removals.is_empty() { return ["Nothing to disclose."] }
+  var lines = List<Text>()
+  for removal in removals {
+    lines.push(title(removal.topic))
+    lines.push("  {advice(removal.drop)}")
+    if not removal.unlinking.is_empty() {
+      lines.push("  to unlink it, remove {removal.unlinking.join(" or ")}")
+    }
+  }
+
+  lines
+}
+
+fn advice(drop: Drop) -> Text {
+  match drop {
+    :any_of(features) => "to drop it, remove {features.join(" or ")}"
+    :all_of(features) => "to drop it, remove {features.join(" and ")} together"
+    :unavoidable => "it stays even with no features"
+  }
+}
+
+fn title(topic: Topic) -> Text { "{topic.data_type} for {topic.purpose}" }
 
 pub fn indented(lines: [Text]) -> List<Text> { lines.map(line => "  {line}") }
 
