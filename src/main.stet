@@ -18,6 +18,7 @@ type Command =
   // compare what each client declared with its label, and exit with 1 if they differ
   | check(Files)
   | drops(Files)  // name the features whose removal would drop each disclosure
+  | trace(Files)  // say whether each kind of data leaves the phone, and where it's linked
 
 data Files { app: cli.File, store: cli.File, brands: Brands }
 
@@ -28,7 +29,7 @@ Files is cli.Cli { app as "APP", store as "STORE", brands as "BRAND" }
 
 fn Command.files(self) -> read Files {
   match self {
-    :label(files) | :check(files) | :drops(files) => files
+    :label(files) | :check(files) | :drops(files) | :trace(files) => files
   }
 }
 
@@ -67,6 +68,7 @@ fn answer(command: Command, labeler: Labeler, brand: Brand) -> Answer {
       Answer { lines: report.audit_lines(audit), has_findings: not audit.findings.is_empty() }
     }
     :drops(_) => Answer { lines: report.removal_lines(labeler.removals(brand)) }
+    :trace(_) => Answer { lines: report.fate_lines(labeler.fates(brand)) }
   }
 }
 

@@ -150,3 +150,21 @@ test "drops says what to remove for each disclosure" with scenarios {
     }
   })
 }
+
+test "trace also covers data that stays on the phone" with scenarios {
+  with_examples(() => {
+    write_file("x", `{"name": "X", "features": ["accounts", "shop", "coupons"], "services": []}`)
+    expect run_command("trace app store x") == CommandResult {
+      stdout: """
+        X (App Store)
+          taps: stays on the phone; linked in events
+          crashes: held outside by crash_desk; never linked
+          account_id: held outside by backend; linked in login, backend, events
+          email: held outside by backend; linked in login, backend
+          orders: held outside by backend; linked in backend, events
+          camera_frames: stays on the phone; never linked
+
+        """,
+    }
+  })
+}

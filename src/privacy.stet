@@ -3,6 +3,7 @@ import ./app { App, Invalid }
 import ./audit { Finding, findings }
 import ./brand { Brand }
 import ./definitions { Store, Topic }
+import ./fate { Fate, fates }
 import ./hops { Place }
 import ./label { Label, derive }
 import ./proved
@@ -26,6 +27,8 @@ pub fn Labeler.trace(self, brand: Brand) -> Trace {
   brand.validate(@app)
   trace(@app, brand.enabled_modules(@app))
 }
+
+pub fn Labeler.fates(self, brand: Brand) -> Map<Text, Fate> { fates(@trace(brand)) }
 
 pub fn Labeler.label(self, brand: Brand) -> Label {
   spec enabled = brand.enabled_modules(@app)

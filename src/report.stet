@@ -1,6 +1,7 @@
 // Words the library's answers for people, as lines of text.
 import ./audit { Problem }
 import ./definitions { Topic }
+import ./fate { Fate }
 import ./hops { Hop }
 import ./label { Disclosure, Label }
 import ./privacy { Audit }
@@ -63,6 +64,21 @@ fn advice(drop: Drop) -> Text {
     :all_of(features) => "to drop it, remove {features.join(" and ")} together"
     :unavoidable => "it stays even with no features"
   }
+}
+
+pub fn fate_lines(fates: Map<Text, Fate>) -> List<Text> {
+  if fates.is_empty() { return ["Nothing is collected."] }
+  fates.map(
+    (data, Fate { services, linked_in }) => "{data}: {travel(services)}; {links(linked_in)}"
+  )
+}
+
+fn travel(services: [Text]) -> Text {
+  if services.is_empty() { "stays on the phone" } else { "held outside by {services.join(", ")}" }
+}
+
+fn links(modules: [Text]) -> Text {
+  if modules.is_empty() { "never linked" } else { "linked in {modules.join(", ")}" }
 }
 
 fn title(topic: Topic) -> Text { "{topic.data_type} for {topic.purpose}" }
