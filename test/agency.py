@@ -1,0 +1,112 @@
+#!/usr/bin/env python3
+"""Runs the built program, $PROGRAM, on forty brands of a large app, and on one very long chain."""
+import json
+import os
+import random
+import subprocess
+import time
+
+FEATURES, SERVICES, KINDS, BRANDS = 60, 30, 80, 40
+CHAIN = 100_000
+
+
+def save(name, value):
+    with open(name, "w") as file:
+        json.dump(value, file)
+    return name
+
+
+def run(exit_code, *args):
+    start = time.monotonic()
+    done = subprocess.run([os.environ["PROGRAM"], *args], capture_output=True, text=True)
+    print(f"{args[0]} {args[1]}: {time.monotonic() - start:.2f} s")
+    assert done.returncode == exit_code, (done.returncode, done.stderr)
+    return done.stdout
+
+
+def large_app(rng):
+    """Each feature has five modules, which send to each other, to a hub and to services."""
+    plain = [f"data{i}" for i in range(KINDS)]
+    identifiers = [f"id{i}" for i in range(4)]
+    services = [f"service{i}" for i in range(SERVICES)]
+    modules = {name: {"runs": "outside", "purposes": [f"use{i % 6}"]} for i, name in enumerate(services)}
+    modules["hub"] = {
+        "runs": "phone",
+        "always_on": True,
+        "combines": [{"data": [name] + rng.sample(plain, 5)} for name in identifiers],
+        "sends": [{"data": rng.sample(plain, 8), "to": name} for name in services],
+    }
+    features = {f"feature{f}": [f"module{f}_{i}" for i in range(5)] for f in range(FEATURES)}
+    for names in features.values():
+        held = rng.sample(plain, 5) + [rng.choice(identifiers)]
+        for i, name in enumerate(names):
+            targets = [names[(i + 1) % 5], "hub", rng.choice(services)]
+            modules[name] = {
+                "runs": "phone",
+                "collects": rng.sample(held, 2),
+                "sends": [{"data": rng.sample(held, 3), "to": to} for to in targets],
+            }
+
+    data = {name: "plain" for name in plain} | {name: "identifier" for name in identifiers}
+    store = {
+        "name": "Store",
+        "data_types": {f"Type{t}": list(data)[t::35] for t in range(35)},
+        "purposes": {f"Purpose{p}": [f"use{p}"] for p in range(6)},
+    }
+    return {"data": data, "modules": modules, "features": features}, store, services
+
+
+def declarations(label):
+    """Reads a printed label back, as a client who copied it would."""
+    declared = []
+    for line in label.splitlines():
+        if line.startswith("  Type"):
+            data_type = line.strip()
+        elif line.startswith("    Purpose"):
+            purpose, linkage = line.strip().split(", ")
+            declared.append({"data_type": data_type, "purpose": purpose, "linked": linkage == "linked"})
+    return declared
+
+
+def forty_brands():
+    rng = random.Random(1)
+    app, store, services = large_app(rng)
+    brands = [
+        {
+            "name": f"Brand{i}",
+            "features": rng.sample(list(app["features"]), 20 + i),
+            "services": rng.sample(services, 15),
+        }
+        for i in range(BRANDS)
+    ]
+    files = [save("app", app), save("store", store)] + [save(b["name"], b) for b in brands]
+    labels = [declarations(label) for label in run(0, "label", *files).split("\n\n")]
+    total = sum(map(len, labels))
+    assert len(labels) == BRANDS and all(labels)
+    assert run(1, "check", *files).count("  missing: ") == total
+    assert run(0, "drops", *files).count("  to drop it, remove ") == total
+    assert run(0, "trace", *files).count("(Store)") == BRANDS
+
+    for brand, label in zip(brands, labels):
+        save(brand["name"], brand | {"declared": {"Store": label}})
+    assert run(0, "check", *files).count("The declarations match the label.") == BRANDS
+
+
+def long_chain():
+    modules = {
+        f"m{i}": {"runs": "phone", "sends": [{"data": ["place"], "to": f"m{i + 1}"}]} for i in range(CHAIN)
+    }
+    modules["m0"] |= {"collects": ["id", "place"], "combines": [{"data": ["id", "place"]}]}
+    features = {"relay": list(modules)}
+    modules[f"m{CHAIN}"] = {"runs": "outside", "always_on": True, "purposes": ["ads"]}
+    app = {"data": {"id": "identifier", "place": "plain"}, "modules": modules, "features": features}
+    store = {"name": "S", "data_types": {"Place": ["place"]}, "purposes": {"Ads": ["ads"]}, "exempt_data": ["id"]}
+    brand = {"name": "B", "features": ["relay"], "services": []}
+    files = [save("chain", app), save("store", store), save("brand", brand)]
+    label = run(0, "label", *files)
+    assert "Ads, linked" in label and label.count(" sends place to ") == 2 * CHAIN
+    assert run(0, "drops", *files).endswith("to drop it, remove relay\n")
+
+
+forty_brands()
+long_chain()
