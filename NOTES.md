@@ -19,3 +19,23 @@
 5. A label lists each data type and purpose once.
 6. A client's declarations pass only if they say exactly what the label says.
 7. If we say that removing a feature drops a disclosure, it does, and no such feature is left out.
+
+## Other rules
+- A send or a combination works on whichever of its data the module holds. One part is enough to
+  make new data, which is linked if any part is.
+- New data is disclosed as its own type, and not as the types that it was made from. Making an
+  identifier doesn't link its parts, unless the identifier is also in their group.
+- Order within a module doesn't count: data that's linked there is linked in all that it sends,
+  apart from sends with `unlinked_by`. Links don't travel upstream.
+- Unlinked data is linked again if it's later joined to linked data.
+- A message with an identifier in it can't be `unlinked_by` anything, not even hashing.
+- Services may combine data and send it on, to each other or to the phone. They can't collect.
+- A module stays on while any of the brand's features has it. Features don't turn on services.
+- Input that could hide a disclosure is refused: unknown fields and names, a phone module that
+  nothing turns on, a service with no purpose, and data or a purpose that the store doesn't either
+  cover or exempt. A store may name data that the app lacks. One bad file stops the whole command.
+- A brand with no declarations under the store's name has declared nothing. A declaration in words
+  that the store doesn't have is needless. Names have to match exactly.
+- Where no one feature drops a disclosure, `drops` names one set that does, from which no feature
+  can be spared. A smaller set may exist. For ending a link, it tries only single features.
+- A label is in the store's order, and each path is a shortest one to the service that it names.
