@@ -54,6 +54,9 @@ pub fn Labeler.label(self, brand: Brand) -> Label {
     }
   }
 
+  // So what `derive` claims about links holds here too.
+  claim if succeeds { identical(result, derive(trace(@app, enabled), @store)) }
+
   traced = @trace(brand)
   prove every path: Route {
     every place: Place {

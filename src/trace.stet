@@ -135,7 +135,7 @@ pub spec fn is_real_path(app: App, enabled: Set<Text>, path: Route, end: Place) 
 
 // An identifier has a real path, and described steps that don't unlink pass its link on to `end`.
 pub spec fn Trace.is_real_link(self, link: Link, end: Place) -> Bool {
-  @app.is_identifier(link.spread.start.data)
+  @app.data.get(link.spread.start.data) is some(:identifier)
     and is_real_path(@app, @enabled, link.identifier, link.spread.start)
     and link.spread.leads_to(end)
     and every hop in link.spread.hops {
