@@ -42,11 +42,12 @@ fn derived(world: World) -> Label {
 }
 
 test "a label agrees with the model" (seed: u64) {
-  world = model.random_world(seed)
-  world.app.validate()
-  world.store.validate(world.app)
-  expect derived(world).map((topic, disclosure) => (topic, disclosure.is_linked()))
-    == world.label().into_list()
+  for world in model.worlds(seed) {
+    world.app.validate()
+    world.store.validate(world.app)
+    expect derived(world).map((topic, disclosure) => (topic, disclosure.is_linked()))
+      == world.label().into_list()
+  }
 }
 
 test "emptying the disabled modules changes neither the label nor its paths" (seed: u64) {

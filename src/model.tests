@@ -73,6 +73,29 @@ pub fn random_world(seed: u64) -> World {
   World { app, store, brand }
 }
 
+// A world in which "a" is mostly made from "b", and "b" from "c", and in which features share their
+// modules. `random_world` seldom has both, and it takes both to test a joint drop of made data.
+pub fn layered_world(seed: u64) -> World {
+  var world = random_world(seed), rng = random.new(~seed)
+  for name in phone_modules + services {
+    edit module = world.app.modules[name]
+    module.collects.retain(data => data != "a" and data != "b")
+    if rng.below(3) > 0 {
+      module.combines.push(Combination { data: ["b"], makes: "a" })
+    }
+
+    if rng.below(3) > 0 {
+      module.combines.push(Combination { data: ["c"], makes: "b" })
+    }
+  }
+
+  for name in phone_modules { world.app.features[one_of(edit rng, features)].push(name) }
+  world
+}
+
+// One world of each kind.
+pub fn worlds(seed: u64) -> List<World> { [random_world(seed), layered_world(seed)] }
+
 pub fn World.is_on(self, name: Text) -> Bool {
   @app.modules[name].always_on
     or @brand.services.has(name)

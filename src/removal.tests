@@ -1,3 +1,4 @@
+import ./app { Combination }
 import ./model { World }
 import ./samples
 
@@ -21,13 +22,42 @@ test "a disclosure may be unavoidable, though its link isn't" {
   expect removal.drop == :unavoidable and removal.unlinking == ["accounts"]
 }
 
+test "a joint drop follows data that's made in several steps" {
+  var app = samples.app(), part: Text = "position"
+  for step in 1..each(1, 2, 3, 20) {
+    made = "places{step}"
+    app.data[made] = :plain
+    app.modules["gps"].combines.push(Combination { data: ["taps", part], makes: made })
+    part = made
+  }
+
+  app.modules["gps"].combines.push(Combination { data: [part], makes: "interests" })
+  app.modules["gps"].sends.push(Send { data: ["interests"], to: "ad_network" })
+  brand = samples.brand(["store_finder", "coupons", "delivery", "store_finder"], ["ad_network"])
+  expect removals(app, samples.store(), brand).map(each => (each.topic.data_type, each.drop)) == [
+    ("Purchase History", :any_of(["delivery"])),
+    ("Advertising Data", :all_of(["store_finder", "delivery"])),
+    ("Crash Data", :unavoidable),
+  ]
+}
+
 fn World.label_without(self, removed: [Text]) -> Map<Topic, Bool> {
   features = @brand.features.filter(feature => not removed.has(feature))
   World { ..self, brand: Brand { ..@brand, features } }.label()
 }
 
 test "the advice agrees with the model's label of each smaller brand" (seed: u64) {
-  world = model.random_world(seed)
+  for world in model.worlds(seed) { expect_true_advice(world) }
+}
+
+test "the layered apps often need a joint drop of data that's made in two steps" {
+  worlds = List.filled_by(100, seed => model.layered_world(u64(seed)))
+  found = worlds.flat_map(world => removals(world.app, world.store, world.brand))
+  topic = Topic { data_type: "A", purpose: "PQ" }
+  expect found.count(removal => removal.topic == topic and removal.drop is :all_of(_)) >= 20
+}
+
+fn expect_true_advice(world: World) {
   features = world.brand.features
   label = world.label()
   found = removals(world.app, world.store, world.brand)
