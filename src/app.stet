@@ -49,11 +49,64 @@ pub fn App.is_service(self, name: Str) -> Bool {
   @modules.get(name) is some(module) and module.runs is :outside
 }
 
+pub spec fn App.is_valid(self) -> Bool {
+  (every _, names in @features {
+    every name in names { @runs_on_phone(name) }
+  })
+    and every name, module in @modules {
+      (module.runs is :outside or module.always_on or @is_in_a_feature(name))
+        and @is_valid_module(name, module)
+    }
+}
+
+spec fn App.runs_on_phone(self, name: Text) -> Bool {
+  @modules.get(name) is some(module) and module.runs is :phone
+}
+
+spec fn App.is_in_a_feature(self, name: Text) -> Bool {
+  any _, names in @features { names.has(name) }
+}
+
+spec fn App.is_valid_module(self, name: Str, module: Module) -> Bool {
+  module.purposes.is_empty() == (module.runs is :phone)
+    and (module.collects.is_empty() or module.runs is :phone)
+    and @knows_all(module.collects)
+    and (every combination in module.combines {
+      @knows_all(combination.data) and if combination.makes is some(made) { @data.has(made) }
+    })
+    and every send in module.sends { @is_valid_send(name, send) }
+}
+
+spec fn App.is_valid_send(self, sender: Str, send: Send) -> Bool {
+  @knows_all(send.data)
+    and @modules.has(send.to)
+    and send.to != sender
+    and if send.unlinked_by is some(step) {
+      not step.is_blank() and every sent in send.data { @data.get(sent) is some(:plain) }
+    }
+}
+
+spec fn App.knows_all(self, names: [Text]) -> Bool {
+  every name in names { @data.has(name) }
+}
+
 // Refuses a description in which a slip, such as a misspelled name, could hide a disclosure.
 pub fn App.validate(self) {
+  claim succeeds == @is_valid()
+
   var in_features = Set<Text>()
   for feature, names in @features {
-    for name in names {
+    invariant every name in in_features { @runs_on_phone(name) and @is_in_a_feature(name) }
+    invariant every done, listed in @features {
+      _rest.has(done) or every name in listed { in_features.has(name) }
+    }
+
+    spec before = in_features
+    for at, name in names {
+      invariant every other: Text {
+        in_features.has(other) == (before.has(other) or names[..at].has(other))
+      }
+
       if not @modules.has(name) {
         fail invalid("feature '{feature}' has unknown module '{name}'")
       }
@@ -76,6 +129,8 @@ pub fn App.validate(self) {
 }
 
 fn App.validate_module(self, name: Str, module: Module) {
+  claim succeeds == @is_valid_module(name, module)
+
   match module.runs {
     :phone => if not module.purposes.is_empty() {
       fail invalid("runs on the phone, so it can't have purposes")
@@ -107,6 +162,8 @@ fn App.validate_module(self, name: Str, module: Module) {
 }
 
 fn App.validate_names(self, names: [Text]) {
+  claim succeeds == @knows_all(names)
+
   for name in names {
     if not @data.has(name) { fail invalid("names unknown data '{name}'") }
   }

@@ -47,6 +47,24 @@ test "a send has to make sense" {
     == "module 'banners' can't unlink a message that holds the identifier 'ad_id'"
 }
 
+test "an identifier can't be unlinked, wherever it is in the message" {
+  var app = samples.app()
+  var send = Send { data: ["taps", "orders"], to: "metrics", unlinked_by: "hashing" }
+  send.data.insert(each(0..=2), "email")
+  app.modules["events"].sends.insert(each(0..=2), send)
+  expect app.validate() fails Invalid {
+    message: "module 'events' can't unlink a message that holds the identifier 'email'",
+  }
+}
+
+test "a misspelled name is refused at the end of a list too" {
+  expect refusal(`["taps", "crashes"]`, `["taps", "x"]`) == "module 'shell' names unknown data 'x'"
+  expect refusal(`["ad_id", "interests"]`, `["ad_id", "x"]`)
+    == "module 'banners' names unknown data 'x'"
+  expect refusal(`["basket", "gps"]`, `["basket", "x"]`)
+    == "feature 'delivery' has unknown module 'x'"
+}
+
 test "a second module of the same name doesn't replace the first" {
   expect json.decode_strict<App>(
     samples.app_json.replace(`"scanner": {`, `"gps": {`)

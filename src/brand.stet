@@ -13,7 +13,15 @@ pub data Brand {
 
 pub Brand is Json
 
+pub spec fn Brand.is_valid(self, app: App) -> Bool {
+  (every feature in @features { app.features.has(feature) }) and every name in @services {
+    app.modules.get(name) is some(module) and module.runs is :outside
+  }
+}
+
 pub fn Brand.validate(self, app: App) {
+  claim succeeds == @is_valid(app)
+
   for feature in @features {
     if not app.features.has(feature) { fail invalid("unknown feature '{feature}'") }
   }

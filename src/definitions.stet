@@ -17,7 +17,20 @@ pub Store is Json
 pub data Topic { data_type: Text, purpose: Text }
 
 // Everything has to be either covered or exempt, so that nothing is left off a label by oversight.
+pub spec fn Store.is_valid(self, app: App) -> Bool {
+  (every data, _ in app.data { is_accounted_for(data, @data_types, @exempt_data) })
+    and every _, module in app.modules {
+      every purpose in module.purposes { is_accounted_for(purpose, @purposes, @exempt_purposes) }
+    }
+}
+
+spec fn is_accounted_for(name: Text, terms: Map<Text, List<Text>>, exempt: [Text]) -> Bool {
+  exempt.has(name) != any term, _ in terms { covers(terms, term, name) }
+}
+
 pub fn Store.validate(self, app: App) {
+  claim succeeds == @is_valid(app)
+
   for data, _ in app.data { validate_cover("data", data, @data_types, @exempt_data) }
   for _, module in app.modules {
     for purpose in module.purposes {
@@ -27,6 +40,8 @@ pub fn Store.validate(self, app: App) {
 }
 
 fn validate_cover(kind: Str, name: Text, terms: Map<Text, List<Text>>, exempt: [Text]) {
+  claim succeeds == is_accounted_for(name, terms, exempt)
+
   is_covered = not covering(terms, name).is_empty()
   if is_covered and exempt.has(name) { fail invalid("{kind} '{name}' is both covered and exempt") }
   if not is_covered and not exempt.has(name) {

@@ -11,12 +11,17 @@ import ./reach { Route }
 import ./removal { Removal, removals }
 import ./trace { Trace, is_real_path, trace }
 
-// Only `new` can make one, so its app and store have been validated.
 pub type Labeler { pub readonly app: App, pub readonly store: Store }
+  claim @app.is_valid() and @store.is_valid(@app)
 
 pub type Refusal = bad_app(Invalid) | bad_store(Invalid)
 
 pub fn Labeler.new(take app: App, take store: Store) -> Labeler {
+  claim succeeds == ((old app).is_valid() and (old store).is_valid(old app))
+  claim if succeeds {
+    identical(result.app, old app) and identical(result.store, old store)
+  }
+
   app.validate() catch e { fail Refusal.bad_app(e) }
   store.validate(app) catch e { fail Refusal.bad_store(e) }
   Labeler { app, store }
