@@ -54,3 +54,9 @@ test "a type that the store doesn't have is needless" {
   stray = Declaration { data_type: "Shoe Size", purpose: "Analytics", linked: false }
   expect problems(correct() + [stray, stray]) == ["needless Shoe Size", "repeated Shoe Size"]
 }
+
+test "a mistake that's made three times is one finding" {
+  wrong = Declaration { ..correct()[0], linked: false }
+  expect problems([wrong] + correct()[1..] + [wrong, wrong])
+    == ["missing_link Product Interaction", "repeated Product Interaction"]
+}

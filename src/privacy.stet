@@ -1,6 +1,6 @@
 // The library's entry point. A Labeler answers for any brand of one app, in one store's words.
 import ./app { App, Invalid }
-import ./audit { Finding, findings }
+import ./audit { Finding, findings, is_true, says_exactly }
 import ./brand { Brand }
 import ./definitions { Store, Topic }
 import ./fate { Fate, fates }
@@ -37,6 +37,8 @@ pub fn Labeler.fates(self, brand: Brand) -> Map<Text, Fate> { fates(@trace(brand
 
 pub fn Labeler.label(self, brand: Brand) -> Label {
   spec enabled = brand.enabled_modules(@app)
+
+  claim succeeds == brand.is_valid(@app)
 
   // Every disclosure has a real path through the brand's modules.
   claim if succeeds {
@@ -81,6 +83,20 @@ pub data Audit { label: Label, findings: List<Finding> }
 
 // A brand with no entry for this store has declared nothing.
 pub fn Labeler.check(self, brand: Brand) -> Audit {
+  spec declared = brand.declared.get(@store.name) else []
+
+  claim succeeds == brand.is_valid(@app)
+  claim if succeeds { identical(result.label, @label(brand)) }
+  claim if succeeds {
+    result.findings.is_empty() == says_exactly(result.label, declared)
+  }
+
+  claim if succeeds {
+    result.findings.all_distinct(finding => finding) and every finding: Finding {
+      result.findings.has(finding) == is_true(result.label, declared, finding)
+    }
+  }
+
   label = @label(brand)
   Audit { findings: findings(label, brand.declared.get(@store.name) else []), label }
 }
