@@ -18,6 +18,7 @@ pub fn derive(traced: Trace, store: Store) -> Label {
   claim every topic, disclosure in result {
     store.calls_for(traced.app, disclosure.place, topic)
       and is_real_path(traced.app, traced.enabled, disclosure.path, disclosure.place)
+      and (disclosure.link is not none) == traced.is_linked(disclosure.place)
       and if disclosure.link is some(link) { traced.is_real_link(link, disclosure.place) }
   }
 

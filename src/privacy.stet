@@ -3,6 +3,7 @@ import ./app { App, Invalid }
 import ./audit { Finding, findings, is_true, says_exactly }
 import ./brand { Brand }
 import ./definitions { Store, Topic }
+import ./edition { Edition, a_trace_is_exact }
 import ./fate { Fate, fates }
 import ./hops { Place }
 import ./label { Label, derive }
@@ -29,6 +30,9 @@ pub fn Labeler.new(take app: App, take store: Store) -> Labeler {
 
 // This, like each method below, fails if the brand names a feature or a service that the app lacks.
 pub fn Labeler.trace(self, brand: Brand) -> Trace {
+  claim succeeds == brand.is_valid(@app)
+  claim if succeeds { Edition.of(@app, brand).is_traced_by(result) }
+
   brand.validate(@app)
   trace(@app, brand.enabled_modules(@app))
 }
@@ -37,6 +41,7 @@ pub fn Labeler.fates(self, brand: Brand) -> Map<Text, Fate> { fates(@trace(brand
 
 pub fn Labeler.label(self, brand: Brand) -> Label {
   spec enabled = brand.enabled_modules(@app)
+  spec edition = Edition.of(@app, brand)
 
   claim succeeds == brand.is_valid(@app)
 
@@ -61,10 +66,21 @@ pub fn Labeler.label(self, brand: Brand) -> Label {
     }
   }
 
+  // A topic is listed just if a path calls for it, and is linked just if a chain from an identifier
+  // does.
+  claim if succeeds {
+    every topic: Topic {
+      result.has(topic) == edition.discloses(@store, topic)
+        and (result.get(topic) is some(disclosure) and disclosure.link is not none)
+          == edition.discloses_linked(@store, topic)
+    }
+  }
+
   // So what `derive` claims about links holds here too.
   claim if succeeds { identical(result, derive(trace(@app, enabled), @store)) }
 
   traced = @trace(brand)
+  proof a_trace_is_exact(edition, traced)
   prove every path: Route {
     every place: Place {
       if is_real_path(@app, enabled, path, place) { traced.holds(place) }

@@ -77,6 +77,7 @@ pub fn Reach.route_to(self, end: Place) -> Route {
   require @has(end)
 
   claim terminates
+  claim never panics
   claim result.leads_to(end)
   claim @arrivals.get(result.start) is some(none)
   claim every hop in result.hops {
@@ -86,6 +87,7 @@ pub fn Reach.route_to(self, end: Place) -> Route {
   var start = end, hops = List<Hop>()
   while @arrivals[start] is some(hop) {
     decreases rank(@arrivals, start)
+    invariant hops.size + rank(@arrivals, start) <= rank(@arrivals, end)
     invariant every i, taken in hops {
       taken.to == if i == 0 { end } else { hops[i - 1].from }
     }

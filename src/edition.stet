@@ -1,0 +1,123 @@
+// What a version of the app has to disclose, worded by paths alone, with no search. The claims on
+// labels and on removals both use these terms, so they speak of the same thing. None of it runs.
+import ./app { App }
+import ./brand { Brand }
+import ./definitions { Store, Topic }
+import ./hops { Hop, Place, is_described }
+import ./proved
+import ./reach { Route }
+import ./trace { Trace, is_real_path }
+
+// The app, with some features and services chosen.
+pub spec data Edition { app: App, features: List<Text>, services: List<Text> }
+
+pub spec fn Edition.of(app: App, brand: Brand) -> Edition {
+  Edition { app, features: brand.features, services: brand.services }
+}
+
+pub spec fn Edition.is_on(self, name: Text) -> Bool {
+  @app.modules.get(name) is some(module)
+    and (module.always_on or @services.has(name) or any feature in @features {
+      @app.features.get(feature) is some(names) and names.has(name)
+    })
+}
+
+pub spec fn Edition.collects(self, place: Place) -> Bool {
+  @is_on(place.module)
+    and @app.modules.get(place.module) is some(module)
+    and module.collects.has(place.data)
+}
+
+pub spec fn Edition.moves(self, hop: Hop) -> Bool {
+  is_described(@app, hop)
+    and hop.how is :sent | :sent_unlinked(_) | :made
+    and @is_on(hop.from.module)
+    and @is_on(hop.to.module)
+}
+
+pub spec fn Edition.has_path(self, path: Route, end: Place) -> Bool {
+  @collects(path.start) and path.leads_to(end) and every hop in path.hops { @moves(hop) }
+}
+
+pub spec fn Edition.holds(self, place: Place) -> Bool {
+  opaque
+  any path: Route { @has_path(path, place) }
+}
+
+pub spec fn Edition.passes_link(self, hop: Hop) -> Bool {
+  is_described(@app, hop)
+    and hop.how is not :sent_unlinked(_)
+    and @holds(hop.to)
+    and @holds(Place { module: hop.from.module, data: hop.to.data })
+}
+
+pub spec fn Edition.has_link(self, spread: Route, end: Place) -> Bool {
+  @app.data.get(spread.start.data) is some(:identifier)
+    and @holds(spread.start)
+    and spread.leads_to(end)
+    and every hop in spread.hops { @passes_link(hop) }
+}
+
+pub spec fn Edition.is_linked(self, place: Place) -> Bool {
+  opaque
+  any spread: Route { @has_link(spread, place) }
+}
+
+pub spec fn Edition.discloses(self, store: Store, topic: Topic) -> Bool {
+  any place: Place { @holds(place) and store.calls_for(@app, place, topic) }
+}
+
+pub spec fn Edition.discloses_linked(self, store: Store, topic: Topic) -> Bool {
+  any place: Place { @is_linked(place) and store.calls_for(@app, place, topic) }
+}
+
+pub spec fn Edition.is_traced_by(self, traced: Trace) -> Bool {
+  identical(traced.app, @app) and every name: Text { traced.enabled.has(name) == @is_on(name) }
+}
+
+// The search finds just what the paths say.
+pub proof fn a_trace_is_exact(edition: Edition, traced: Trace) {
+  require edition.is_traced_by(traced)
+
+  claim every place: Place { traced.holds(place) == edition.holds(place) }
+  claim every place: Place { traced.is_linked(place) == edition.is_linked(place) }
+
+  prove every place: Place { traced.holds(place) == edition.holds(place) } by {
+    holds_agrees(edition, traced, place)
+  }
+
+  prove every place: Place { traced.is_linked(place) == edition.is_linked(place) } by {
+    is_linked_agrees(edition, traced, place)
+  }
+}
+
+proof fn holds_agrees(edition: Edition, traced: Trace, place: Place) {
+  require edition.is_traced_by(traced)
+
+  claim traced.holds(place) == edition.holds(place)
+
+  if traced.holds(place) { prove edition.has_path(traced.path_to(place), place) }
+  prove every path: Route {
+    if edition.has_path(path, place) { traced.holds(place) }
+  } by {
+    proved.every_real_path_is_followed(traced, path, place)
+  }
+}
+
+proof fn is_linked_agrees(edition: Edition, traced: Trace, place: Place) {
+  require edition.is_traced_by(traced)
+  require every other: Place { traced.holds(other) == edition.holds(other) }
+
+  claim traced.is_linked(place) == edition.is_linked(place)
+
+  if traced.link_to(place) is some(link) {
+    proved.every_real_path_is_followed(traced, link.identifier, link.spread.start)
+    prove edition.has_link(link.spread, place)
+  }
+
+  prove every spread: Route {
+    if edition.has_link(spread, place) { traced.is_linked(place) }
+  } by {
+    prove every count in 0..=spread.hops.size { traced.is_linked(spread.place_after(count)) }
+  }
+}
