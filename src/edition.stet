@@ -15,6 +15,10 @@ pub spec fn Edition.of(app: App, brand: Brand) -> Edition {
   Edition { app, features: brand.features, services: brand.services }
 }
 
+pub spec fn Edition.without(self, removed: [Text]) -> Edition {
+  Edition { ..self, features: @features.filter(feature => not removed.has(feature)) }
+}
+
 pub spec fn Edition.is_on(self, name: Text) -> Bool {
   @app.modules.get(name) is some(module)
     and (module.always_on or @services.has(name) or any feature in @features {
@@ -64,10 +68,12 @@ pub spec fn Edition.is_linked(self, place: Place) -> Bool {
 }
 
 pub spec fn Edition.discloses(self, store: Store, topic: Topic) -> Bool {
+  opaque
   any place: Place { @holds(place) and store.calls_for(@app, place, topic) }
 }
 
 pub spec fn Edition.discloses_linked(self, store: Store, topic: Topic) -> Bool {
+  opaque
   any place: Place { @is_linked(place) and store.calls_for(@app, place, topic) }
 }
 
@@ -119,5 +125,37 @@ proof fn is_linked_agrees(edition: Edition, traced: Trace, place: Place) {
     if edition.has_link(spread, place) { traced.is_linked(place) }
   } by {
     prove every count in 0..=spread.hops.size { traced.is_linked(spread.place_after(count)) }
+  }
+}
+
+// Turning modules on never takes a disclosure or a link away.
+pub proof fn more_modules_disclose_more(small: Edition, large: Edition, store: Store) {
+  require identical(small.app, large.app)
+  require every name: Text {
+    if small.is_on(name) { large.is_on(name) }
+  }
+
+  claim every topic: Topic {
+    if small.discloses(store, topic) { large.discloses(store, topic) }
+  }
+
+  claim every topic: Topic {
+    if small.discloses_linked(store, topic) { large.discloses_linked(store, topic) }
+  }
+
+  prove every place: Place {
+    if small.holds(place) { large.holds(place) }
+  } by {
+    prove every path: Route {
+      if small.has_path(path, place) { large.has_path(path, place) }
+    }
+  }
+
+  prove every place: Place {
+    if small.is_linked(place) { large.is_linked(place) }
+  } by {
+    prove every spread: Route {
+      if small.has_link(spread, place) { large.has_link(spread, place) }
+    }
   }
 }

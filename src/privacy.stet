@@ -118,6 +118,19 @@ pub fn Labeler.check(self, brand: Brand) -> Audit {
 }
 
 pub fn Labeler.removals(self, brand: Brand) -> List<Removal> {
+  spec edition = Edition.of(@app, brand)
+
+  claim succeeds == brand.is_valid(@app)
+  claim if succeeds {
+    every topic: Topic {
+      result.any(removal => removal.topic == topic) == edition.discloses(@store, topic)
+    }
+  }
+
+  claim if succeeds {
+    every removal in result { removal.is_right(edition, @store) }
+  }
+
   brand.validate(@app)
   removals(@app, @store, brand)
 }

@@ -3,6 +3,7 @@ import graph
 import ./app { App, Module, Send }
 import ./brand { Brand }
 import ./definitions { Store, Topic }
+import ./edition { Edition, a_trace_is_exact, more_modules_disclose_more }
 import ./label { grounds }
 import ./trace { Trace, trace }
 
@@ -17,46 +18,146 @@ pub type Drop =
   | all_of(List<Text>)  // No one feature is. These are together, and none of them can be spared.
   | unavoidable         // It's there even with no features.
 
+// Whether removing this feature alone takes the topic off the label.
+spec fn drops(edition: Edition, store: Store, topic: Topic, feature: Text) -> Bool {
+  edition.features.has(feature) and not edition.without([feature]).discloses(store, topic)
+}
+
+spec fn unlinks(edition: Edition, store: Store, topic: Topic, feature: Text) -> Bool {
+  edition.features.has(feature)
+    and edition.discloses_linked(store, topic)
+    and edition.without([feature]).discloses(store, topic)
+    and not edition.without([feature]).discloses_linked(store, topic)
+}
+
+// What it says is so, and it leaves out no feature that would be enough by itself.
+pub spec fn Removal.is_right(self, edition: Edition, store: Store) -> Bool {
+  opaque
+  (every feature: Text {
+    @unlinking.has(feature) == unlinks(edition, store, @topic, feature)
+  })
+    and (every feature: Text {
+      (@drop is :any_of(named) and named.has(feature)) == drops(edition, store, @topic, feature)
+    })
+}
+
 // Says whether each topic on a label is linked.
 type Outline = Map<Topic, Bool>
 
+spec fn is_outline_of(outlined: Outline, edition: Edition, store: Store) -> Bool {
+  every topic: Topic {
+    outlined.has(topic) == edition.discloses(store, topic)
+      and (outlined.get(topic) == true) == edition.discloses_linked(store, topic)
+  }
+}
+
 fn outline(traced: Trace, store: Store) -> Outline {
+  claim every edition: Edition {
+    if edition.is_traced_by(traced) { is_outline_of(result, edition, store) }
+  } by {
+    a_trace_is_exact(edition, traced)
+  }
+
   Map.of_pairs(grounds(traced, store).map((topic, place) => (topic, traced.is_linked(place))))
 }
 
 // Outlines the label that the brand would have with just these features.
 fn outline_with(app: App, store: Store, brand: Brand, features: [Text]) -> Outline {
+  claim is_outline_of(result, Edition { app, features, services: brand.services }, store)
+
   smaller = Brand { name: brand.name, features, services: brand.services }
-  outline(trace(app, smaller.enabled_modules(app)), store)
+  traced = trace(app, smaller.enabled_modules(app))
+  prove Edition { app, features, services: brand.services }.is_traced_by(traced)
+  outline(traced, store)
+}
+
+fn outline_without(app: App, store: Store, brand: Brand, feature: Text) -> Outline {
+  spec smaller = Edition.of(app, brand).without([feature])
+
+  claim is_outline_of(result, smaller, store)
+
+  features = brand.features.filter(other => other != feature)
+  proof more_modules_disclose_more(smaller, Edition { ..smaller, features }, store)
+  proof more_modules_disclose_more(Edition { ..smaller, features }, smaller, store)
+  outline_with(app, store, brand, features)
 }
 
 // Has an entry for each disclosure, in the label's order.
 pub fn removals(app: App, store: Store, brand: Brand) -> List<Removal> {
-  features = Set.of(brand.features).keys()
-  traced = trace(app, brand.enabled_modules(app))
-  whole = outline(traced, store)
-  without = features.map(feature => {
-    (feature, outline_with(app, store, brand, features.filter(other => other != feature)))
-  })
+  spec edition = Edition.of(app, brand)
 
-  whole.keys().sorted_by(topic => store.rank(topic)).map(topic => {
-    var dropping = List<Text>(), unlinking = List<Text>()
-    for (feature, smaller) in without {
-      match smaller.get(topic) {
-        none => dropping.push(feature)
-        some(stays_linked) => if whole[topic] and not stays_linked { unlinking.push(feature) }
-      }
+  claim every topic: Topic {
+    result.any(removal => removal.topic == topic) == edition.discloses(store, topic)
+  }
+
+  claim every removal in result { removal.is_right(edition, store) }
+
+  traced = trace(app, brand.enabled_modules(app))
+  prove edition.is_traced_by(traced)
+  whole = outline(traced, store)
+  var without = Map<Text, Outline>()
+  for at, feature in brand.features {
+    invariant every other: Text { without.has(other) == brand.features[..at].has(other) }
+    invariant every other, smaller in without {
+      is_outline_of(smaller, edition.without([other]), store)
     }
 
-    if not dropping.is_empty() { return Removal { topic, drop: :any_of(dropping), unlinking } }
-    narrow = narrowed(traced, store.data_types[topic.data_type])
-    Removal { topic, drop: joint_drop(narrow, store, brand, topic), unlinking }
-  })
+    if not without.has(feature) {
+      without[feature] = outline_without(app, store, brand, feature)
+    }
+  }
+
+  topics = whole.keys().sorted_by(topic => store.rank(topic))
+  prove every topic: Topic { topics.has(topic) == edition.discloses(store, topic) }
+  topics.map(topic => removal_for(traced, store, brand, without, topic, whole[topic]))
+}
+
+// `without` has the outline that's left when each feature is removed by itself.
+fn removal_for(
+  traced: Trace,
+  store: Store,
+  brand: Brand,
+  without: Map<Text, Outline>,
+  topic: Topic,
+  is_linked: Bool,
+) -> Removal {
+  spec edition = Edition.of(traced.app, brand)
+
+  proved require edition.is_traced_by(traced)
+  proved require is_linked == edition.discloses_linked(store, topic)
+  proved require every feature: Text { without.has(feature) == brand.features.has(feature) }
+  proved require every feature, smaller in without {
+    is_outline_of(smaller, edition.without([feature]), store)
+  }
+
+  claim result.topic == topic and result.is_right(edition, store)
+
+  var dropping = List<Text>(), unlinking = List<Text>()
+  for feature, smaller in without {
+    invariant every other: Text {
+      dropping.has(other) == (not _rest.has(other) and drops(edition, store, topic, other))
+    }
+
+    invariant every other: Text {
+      unlinking.has(other) == (not _rest.has(other) and unlinks(edition, store, topic, other))
+    }
+
+    match smaller.get(topic) {
+      none => dropping.push(feature)
+      some(stays_linked) => if is_linked and not stays_linked { unlinking.push(feature) }
+    }
+  }
+
+  if not dropping.is_empty() { return Removal { topic, drop: :any_of(dropping), unlinking } }
+  narrow = narrowed(traced, store.data_types[topic.data_type])
+  Removal { topic, drop: joint_drop(narrow, store, brand, topic), unlinking }
 }
 
 // Starts with no features, and puts back each one that doesn't bring the topic back. More features
 // never mean fewer disclosures, so one that's refused early would still be refused at the end.
 fn joint_drop(app: App, store: Store, brand: Brand, topic: Topic) -> Drop {
+  claim result is not :any_of(_)
+
   var kept = List<Text>(), removed = List<Text>()
   if outline_with(app, store, brand, kept).has(topic) { return :unavoidable }
   for feature in Set.of(brand.features) {
