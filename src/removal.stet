@@ -1,10 +1,10 @@
 // Names the features whose removal would drop a disclosure, by tracing the brand without them.
-import graph
-import ./app { App, Module, Send }
+import ./app { App }
 import ./brand { Brand }
 import ./definitions { Store, Topic }
 import ./edition { Edition, a_trace_is_exact, more_modules_disclose_more }
 import ./label { grounds }
+import ./narrow { narrowed }
 import ./trace { Trace, trace }
 
 pub data Removal {
@@ -149,8 +149,11 @@ fn removal_for(
   }
 
   if not dropping.is_empty() { return Removal { topic, drop: :any_of(dropping), unlinking } }
-  narrow = narrowed(traced, store.data_types[topic.data_type])
-  Removal { topic, drop: joint_drop(narrow, store, brand, topic), unlinking }
+  Removal {
+    topic,
+    drop: joint_drop(narrowed(traced, store, topic), store, brand, topic),
+    unlinking,
+  }
 }
 
 // Starts with no features, and puts back each one that doesn't bring the topic back. More features
@@ -170,42 +173,4 @@ fn joint_drop(app: App, store: Store, brand: Brand, topic: Topic) -> Drop {
   }
 
   :all_of(removed)
-}
-
-// Cuts the app down to what moves the wanted data and whatever that's made from, since a joint drop
-// takes many traces. The wanted data gets to the same places as before, but its links may be lost.
-fn narrowed(traced: Trace, wanted: [Text]) -> App {
-  app = traced.app
-  needed = graph.reachable(wanted, made => ingredients(app, made))
-  var modules = Map<Text, Module>()
-  for place in traced.places() {
-    if needed.has(place.data) and not modules.has(place.module) {
-      modules[place.module] = narrowed_module(app.modules[place.module], needed)
-    }
-  }
-
-  App { data: app.data, modules, features: app.features }
-}
-
-fn ingredients(app: App, made: Text) -> List<Text> {
-  var found = List<Text>()
-  for _, module in app.modules {
-    for combination in module.combines {
-      if combination.makes == made { found.extend(combination.data) }
-    }
-  }
-
-  found
-}
-
-fn narrowed_module(module: Module, needed: Set<Text>) -> Module {
-  Module {
-    ..module,
-    collects: module.collects.filter(data => needed.has(data)),
-    combines: module.combines.filter(each => each.makes is some(made) and needed.has(made)),
-    sends: module.sends.filter_map(send => {
-      data = send.data.filter(name => needed.has(name))
-      if data.is_empty() { none } else { Send { data, to: send.to, unlinked_by: send.unlinked_by } }
-    }),
-  }
 }

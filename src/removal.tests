@@ -1,4 +1,4 @@
-import ./app { Combination }
+import ./app { Combination, Send }
 import ./model { World }
 import ./samples
 
