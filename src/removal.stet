@@ -1,10 +1,12 @@
 // Names the features whose removal would drop a disclosure, by tracing the brand without them.
+part proofs/removal
+
 import ./app { App }
 import ./brand { Brand }
 import ./definitions { Store, Topic }
 import ./edition { Edition, a_trace_is_exact, more_modules_disclose_more }
 import ./label { grounds }
-import ./narrow { narrowed }
+import ./narrow { is_within, narrowed }
 import ./trace { Trace, trace }
 
 pub data Removal {
@@ -30,6 +32,21 @@ spec fn unlinks(edition: Edition, store: Store, topic: Topic, feature: Text) -> 
     and not edition.without([feature]).discloses_linked(store, topic)
 }
 
+// Whether removing all of these takes the topic off the label, and sparing any one of them doesn't.
+spec fn drop_together(edition: Edition, store: Store, topic: Topic, named: [Text]) -> Bool {
+  not edition.without(named).discloses(store, topic) and every spared in named {
+    edition.features.has(spared) and edition.without(all_but(named, spared)).discloses(store, topic)
+  }
+}
+
+spec fn all_but(features: [Text], spared: Text) -> [Text] {
+  features.filter(feature => feature != spared)
+}
+
+spec fn is_unavoidable(edition: Edition, store: Store, topic: Topic) -> Bool {
+  edition.without(edition.features).discloses(store, topic)
+}
+
 // What it says is so, and it leaves out no feature that would be enough by itself.
 pub spec fn Removal.is_right(self, edition: Edition, store: Store) -> Bool {
   opaque
@@ -39,6 +56,11 @@ pub spec fn Removal.is_right(self, edition: Edition, store: Store) -> Bool {
     and (every feature: Text {
       (@drop is :any_of(named) and named.has(feature)) == drops(edition, store, @topic, feature)
     })
+    and match @drop {
+      :any_of(named) => named.size > 0
+      :all_of(named) => named.size > 1 and drop_together(edition, store, @topic, named)
+      :unavoidable => is_unavoidable(edition, store, @topic)
+    }
 }
 
 // Says whether each topic on a label is linked.
@@ -123,7 +145,7 @@ fn removal_for(
 ) -> Removal {
   spec edition = Edition.of(traced.app, brand)
 
-  proved require edition.is_traced_by(traced)
+  proved require edition.is_traced_by(traced) and edition.discloses(store, topic)
   proved require is_linked == edition.discloses_linked(store, topic)
   proved require every feature: Text { without.has(feature) == brand.features.has(feature) }
   proved require every feature, smaller in without {
@@ -149,22 +171,45 @@ fn removal_for(
   }
 
   if not dropping.is_empty() { return Removal { topic, drop: :any_of(dropping), unlinking } }
-  Removal {
-    topic,
-    drop: joint_drop(narrowed(traced, store, topic), store, brand, topic),
-    unlinking,
-  }
+  cut = narrowed(traced, store, topic)
+  drop = joint_drop(cut, store, brand, topic)
+  proof a_drop_carries_over(edition, traced, cut, store, topic, drop)
+  Removal { topic, drop, unlinking }
 }
 
 // Starts with no features, and puts back each one that doesn't bring the topic back. More features
 // never mean fewer disclosures, so one that's refused early would still be refused at the end.
 fn joint_drop(app: App, store: Store, brand: Brand, topic: Topic) -> Drop {
-  claim result is not :any_of(_)
+  spec edition = Edition.of(app, brand)
+
+  claim match result {
+    :any_of(_) => false
+    :all_of(named) => drop_together(edition, store, topic, named)
+    :unavoidable => is_unavoidable(edition, store, topic)
+  }
 
   var kept = List<Text>(), removed = List<Text>()
+  proof more_modules_disclose_more(
+    Edition { ..edition, features: kept },
+    edition.without(edition.features),
+    store,
+  )
   if outline_with(app, store, brand, kept).has(topic) { return :unavoidable }
-  for feature in Set.of(brand.features) {
+  features = Set.of(brand.features).keys()
+  for at, feature in features {
+    invariant not Edition { ..edition, features: kept }.discloses(store, topic)
+    invariant every other in kept { features[..at].has(other) and not removed.has(other) }
+    invariant every other in removed { features[..at].has(other) }
+    invariant every other in removed {
+      Edition { ..edition, features: kept + [other] }.discloses(store, topic)
+    }
+
+    invariant every done in features[..at] {
+      kept.has(done) or removed.has(done) or is_idle(app, done)
+    }
+
     if not app.features[feature].any(name => app.modules.has(name)) { continue }
+    proof keeping_more_discloses_more(edition, store, topic, kept, feature)
     kept.push(feature)
     if outline_with(app, store, brand, kept).has(topic) {
       kept.truncate(kept.size - 1)
@@ -172,5 +217,6 @@ fn joint_drop(app: App, store: Store, brand: Brand, topic: Topic) -> Drop {
     }
   }
 
+  proof the_rest_drop_together(edition, store, topic, kept, removed)
   :all_of(removed)
 }
