@@ -3,7 +3,7 @@ import ./app { App, Invalid }
 import ./audit { Finding, findings, is_true, says_exactly }
 import ./brand { Brand }
 import ./definitions { Store, Topic }
-import ./edition { Edition, a_trace_is_exact }
+import ./edition { Edition, a_trace_is_exact, more_modules_disclose_more }
 import ./fate { Fate, fates }
 import ./hops { Place }
 import ./label { Label, derive }
@@ -128,9 +128,41 @@ pub fn Labeler.removals(self, brand: Brand) -> List<Removal> {
   }
 
   claim if succeeds {
-    every removal in result { removal.is_right(edition, @store) }
+    result.all_distinct(removal => removal.topic)
+      and every removal in result { removal.is_right(edition, @store) }
   }
 
   brand.validate(@app)
   removals(@app, @store, brand)
+}
+
+// A client who takes the advice isn't left with the disclosure, whatever else they also remove.
+pub proof fn taking_the_advice_works(
+  labeler: Labeler,
+  brand: Brand,
+  removal: Removal,
+  smaller: Brand,
+) {
+  require labeler.removals(brand) returns advice and advice.has(removal)
+  require every feature in smaller.features { brand.features.has(feature) }
+  require every service in smaller.services { brand.services.has(service) }
+  require match removal.drop {
+    :any_of(named) => any feature in named { not smaller.features.has(feature) }
+    :all_of(named) => every feature in named { not smaller.features.has(feature) }
+    :unavoidable => false
+  }
+
+  claim not labeler.label(smaller).has(removal.topic)
+
+  before = Edition.of(labeler.app, brand)
+  after = Edition.of(labeler.app, smaller)
+  prove removal.is_right(before, labeler.store)
+  match removal.drop {
+    :any_of(named) => if named.first_where(feature => not smaller.features.has(feature))
+        is some(gone) {
+      more_modules_disclose_more(after, before.without([gone]), labeler.store)
+    }
+    :all_of(named) => more_modules_disclose_more(after, before.without(named), labeler.store)
+    :unavoidable => {}
+  }
 }

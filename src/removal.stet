@@ -112,6 +112,7 @@ pub fn removals(app: App, store: Store, brand: Brand) -> List<Removal> {
     result.any(removal => removal.topic == topic) == edition.discloses(store, topic)
   }
 
+  claim result.all_distinct(removal => removal.topic)
   claim every removal in result { removal.is_right(edition, store) }
 
   traced = trace(app, brand.enabled_modules(app))
@@ -130,6 +131,7 @@ pub fn removals(app: App, store: Store, brand: Brand) -> List<Removal> {
   }
 
   topics = whole.keys().sorted_by(topic => store.rank(topic))
+  proof permutation_distinct(whole.keys(), topics, topic => topic)
   prove every topic: Topic { topics.has(topic) == edition.discloses(store, topic) }
   topics.map(topic => removal_for(traced, store, brand, without, topic, whole[topic]))
 }
