@@ -37,7 +37,12 @@ pub fn Labeler.trace(self, brand: Brand) -> Trace {
   trace(@app, brand.enabled_modules(@app))
 }
 
-pub fn Labeler.fates(self, brand: Brand) -> Map<Text, Fate> { fates(@trace(brand)) }
+pub fn Labeler.fates(self, brand: Brand) -> Map<Text, Fate> {
+  claim succeeds == brand.is_valid(@app)
+  claim if succeeds { identical(result, fates(@trace(brand))) }
+
+  fates(@trace(brand))
+}
 
 pub fn Labeler.label(self, brand: Brand) -> Label {
   spec enabled = brand.enabled_modules(@app)

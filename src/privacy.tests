@@ -15,6 +15,7 @@ test "a misspelled feature gets no answer" {
   brand = samples.brand(["acounts"])
   expect labeler().label(brand) fails Invalid { .. }
   expect labeler().check(brand) fails Invalid { .. }
+  expect labeler().fates(brand) fails Invalid { .. }
   expect labeler().removals(brand) fails Invalid { .. }
 }
 
