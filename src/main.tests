@@ -168,3 +168,82 @@ test "trace also covers data that stays on the phone" with scenarios {
     }
   })
 }
+
+test "a finding fails the check wherever its brand comes" with scenarios {
+  with_examples(() => {
+    expect run_command("check app store bakery pharmacy").exit_code == 1
+    expect run_command("check app store bakery pharmacy bakery").exit_code == 1
+  })
+}
+
+test "every command stops at a bad brand, whose words can't forge a line" with scenarios {
+  with_examples(() => {
+    write_file("x", `{"name": "X", "features": ["shop"], "services": ["maps", "a\nb"]}`)
+    for command in ["label", "check", "drops", "trace"] {
+      expect run_command("{command} app store bakery x pharmacy")
+        == refused(`x: unknown service 'a\x0ab'`)
+    }
+  })
+}
+
+test "a field that could hide a disclosure can't be left out, misspelled or given twice"
+    with scenarios {
+  with_examples(() => {
+    write_file("x", `{"name": "X", "features": []}`)
+    expect run_command("check app store x") == refused("x: services: is needed")
+    write_file("x", `{"name": "X", "services": []}`)
+    expect run_command("check app store x") == refused("x: features: is needed")
+    write_file("x", samples.bakery_json.replace(`, "linked": false`, ""))
+    expect run_command("check app store x") == refused("x: declared.App Store[0].linked: is needed")
+    write_file("x", samples.bakery_json.replace("declared", "declard"))
+    expect run_command("check app store x")
+      == refused("x: declard: line 5: declard isn't allowed here. Did you mean declared?")
+    write_file("x", samples.app_json.replace(`"maps": {"runs": "outside",`, `"maps": {`))
+    expect run_command("check x store bakery") == refused("x: modules.maps.runs: is needed")
+    write_file("x", samples.app_json.replace(`"gps": {`, `"gps": {"sends": [],`))
+    expect run_command("check x store bakery") == refused("x: modules.gps.sends: appears twice")
+  })
+}
+
+test "drops offers every feature that's enough by itself" with scenarios {
+  with_examples(() => {
+    // Taps are now linked only if the account's id gets to them through the basket.
+    relayed = samples.app_json
+      .replace(`["account_id"], "to": "events"`, `["account_id"], "to": "basket"`)
+      .replace(`["orders"], "to": "events"`, `["account_id"], "to": "events"`)
+    write_file("app", relayed)
+    write_file(
+      "x",
+      `{"name": "X", "features": ["accounts", "shop", "ads"], "services": ["metrics", "ad_network"]}`,
+    )
+    expect run_command("drops app store x").stdout.contains("""
+        Product Interaction for Analytics
+          it stays even with no features
+          to unlink it, remove accounts or shop
+        Advertising Data for Third-Party Advertising
+          to drop it, remove shop or ads
+
+      """)
+  })
+}
+
+test "trace names every service, even one that gets the data from another" with scenarios {
+  with_examples(() => {
+    onward = `"maps": {"sends": [{"data": ["position"], "to": "backend"}],`
+    write_file("app", samples.app_json.replace(`"maps": {`, onward))
+    expect run_command("trace app store bakery").stdout
+      .lines()
+      .has("  position: held outside by maps, backend; never linked")
+  })
+}
+
+test "drops and trace say so when there's nothing" with scenarios {
+  with_examples(() => {
+    write_file("app", `{"data": {}, "modules": {}}`)
+    write_file("x", `{"name": "X", "features": [], "services": []}`)
+    expect run_command("drops app store x")
+      == CommandResult { stdout: "X (App Store)\n  Nothing to disclose.\n" }
+    expect run_command("trace app store x")
+      == CommandResult { stdout: "X (App Store)\n  Nothing is collected.\n" }
+  })
+}

@@ -108,5 +108,18 @@ def long_chain():
     assert run(0, "drops", *files).endswith("to drop it, remove relay\n")
 
 
+def lost_output():
+    """A label that couldn't be written mustn't pass for a whole one."""
+    files = [
+        save("empty app", {"data": {}, "modules": {}}),
+        save("empty store", {"name": "S", "data_types": {}, "purposes": {}}),
+        save("empty brand", {"name": "B", "features": [], "services": []}),
+    ]
+    with open("/dev/full", "w") as full:
+        done = subprocess.run([os.environ["PROGRAM"], "label", *files], stdout=full, stderr=subprocess.PIPE)
+    assert done.returncode == 3 and done.stderr.startswith(b"labels: output was lost: "), done
+
+
 forty_brands()
 long_chain()
+lost_output()
