@@ -50,6 +50,23 @@ test "a label agrees with the model" (seed: u64) {
   }
 }
 
+test "each path is a shortest one to the service that it names" (seed: u64) {
+  for world in model.worlds(seed) {
+    distances = world.distances()
+    for _, disclosure in derived(world) {
+      expect disclosure.path.hops.size
+        == distances[(disclosure.place.module, disclosure.place.data)]
+    }
+  }
+}
+
+test "of two services that call for the same disclosure, the nearer is named" {
+  var app = samples.app()
+  app.modules["maps"].sends.push(Send { data: ["position"], to: "backend" })
+  topic = Topic { data_type: "Precise Location", purpose: "App Functionality" }
+  expect label_of(app, ["store_finder"], ["maps"])[topic].place.module == "maps"
+}
+
 test "emptying the disabled modules changes neither the label nor its paths" (seed: u64) {
   world = model.random_world(seed)
   var emptied = copy world

@@ -155,3 +155,30 @@ pub fn World.label(self) -> Map<Topic, Bool> {
 
   label
 }
+
+// Says, for each module and the data that it holds, how few steps can bring it there.
+pub fn World.distances(self) -> Map<(Text, Text), Int> {
+  var distances = Map<(Text, Text), Int>(), places = List<(Text, Text)>(), steps = 0
+  for name, module in @app.modules { places.append(module.collects.map(data => (name, data))) }
+  while not places.is_empty() {
+    var next = List<(Text, Text)>()
+    for (name, data) in places {
+      if not @is_on(name) or distances.has((name, data)) { continue }
+      distances[(name, data)] = steps
+      for send in @app.modules[name].sends {
+        if send.data.has(data) { next.push((send.to, data)) }
+      }
+
+      for combination in @app.modules[name].combines {
+        if combination.data.has(data) and combination.makes is some(made) {
+          next.push((name, made))
+        }
+      }
+    }
+
+    places = next
+    steps += 1
+  }
+
+  distances
+}

@@ -1,5 +1,6 @@
 import ./app { Combination, Send }
 import ./model { World }
+import ./privacy { Labeler }
 import ./samples
 
 fn removal_of(features: List<Text>, services: List<Text>, data_type: Str) -> Removal {
@@ -60,7 +61,7 @@ test "the layered apps often need a joint drop of data that's made in two steps"
 fn expect_true_advice(world: World) {
   features = world.brand.features
   label = world.label()
-  found = removals(world.app, world.store, world.brand)
+  found = Labeler(world.app, world.store).removals(world.brand)
   expect found.map(removal => removal.topic) == label.keys()
   for removal in found {
     topic = removal.topic
