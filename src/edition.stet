@@ -48,6 +48,7 @@ pub spec fn Edition.holds(self, place: Place) -> Bool {
   any path: Route { @has_path(path, place) }
 }
 
+// A link passes only to data that's really there, at both ends of the hop.
 pub spec fn Edition.passes_link(self, hop: Hop) -> Bool {
   is_described(@app, hop)
     and hop.how is not :sent_unlinked(_)
@@ -143,6 +144,7 @@ pub proof fn more_modules_disclose_more(small: Edition, large: Edition, store: S
     if small.discloses_linked(store, topic) { large.discloses_linked(store, topic) }
   }
 
+  // A path in the small edition is also one in the large.
   prove every place: Place {
     if small.holds(place) { large.holds(place) }
   } by {
@@ -151,6 +153,7 @@ pub proof fn more_modules_disclose_more(small: Edition, large: Edition, store: S
     }
   }
 
+  // So is a chain from an identifier.
   prove every place: Place {
     if small.is_linked(place) { large.is_linked(place) }
   } by {

@@ -55,10 +55,6 @@ fn ingredients(app: App) -> Map<Text, List<Text>> {
 
   var parts = Map<Text, List<Text>>()
   for _, module in app.modules {
-    invariant every name, done in app.modules {
-      _rest.has(name) or lists_parts(parts, done.combines)
-    }
-
     spec before = parts
     for at, combination in module.combines {
       invariant lists_parts(parts, module.combines[..at])

@@ -88,20 +88,13 @@ fn outline_with(app: App, store: Store, brand: Brand, features: [Text]) -> Outli
   claim is_outline_of(result, Edition { app, features, services: brand.services }, store)
 
   smaller = Brand { name: brand.name, features, services: brand.services }
-  traced = trace(app, smaller.enabled_modules(app))
-  prove Edition { app, features, services: brand.services }.is_traced_by(traced)
-  outline(traced, store)
+  outline(trace(app, smaller.enabled_modules(app)), store)
 }
 
 fn outline_without(app: App, store: Store, brand: Brand, feature: Text) -> Outline {
-  spec smaller = Edition.of(app, brand).without([feature])
+  claim is_outline_of(result, Edition.of(app, brand).without([feature]), store)
 
-  claim is_outline_of(result, smaller, store)
-
-  features = brand.features.filter(other => other != feature)
-  proof more_modules_disclose_more(smaller, Edition { ..smaller, features }, store)
-  proof more_modules_disclose_more(Edition { ..smaller, features }, smaller, store)
-  outline_with(app, store, brand, features)
+  outline_with(app, store, brand, brand.features.filter(other => other != feature))
 }
 
 // Has an entry for each disclosure, in the label's order.

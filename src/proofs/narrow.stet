@@ -100,11 +100,6 @@ proof fn all_of_the_path_is_needed(needed: Set<Text>, path: Route, end: Place) {
   prove every left in 0..=path.hops.size {
     needed.has(path.place_after(path.hops.size - left).data)
   }
-
-  prove every at, hop in path.hops { needed.has(hop.to.data) } by {
-    left = path.hops.size - at - 1
-    prove needed.has(path.place_after(path.hops.size - left).data)
-  }
 }
 
 proof fn a_cut_keeps_the_hop(

@@ -18,6 +18,7 @@ proof fn keeping_more_discloses_more(
       Edition { ..edition, features: kept + [feature] + [other] }.discloses(store, topic)
     }
   } by {
+    // One more feature can only turn modules on.
     more_modules_disclose_more(
       Edition { ..edition, features: kept + [other] },
       Edition { ..edition, features: kept + [feature] + [other] },
@@ -65,10 +66,12 @@ proof fn together_means_several(edition: Edition, store: Store, topic: Topic, na
 
   claim named.size > 1
 
+  // Removing nothing would leave the topic on the label.
   if named.is_empty() {
     more_modules_disclose_more(edition, edition.without(named), store)
   }
 
+  // And a set of one would be a feature that's enough by itself.
   prove if named.size == 1 {
     named == [named[0]] and drops(edition, store, topic, named[0])
   }
@@ -98,7 +101,6 @@ proof fn a_drop_carries_over(
     named.size > 1 and drop_together(edition, store, topic, named)
   }
 
-  prove is_within(edition.without(edition.features), traced)
   if drop is :all_of(named) and drop_together(small, store, topic, named) {
     prove is_within(edition.without(named), traced)
     prove every spared in named {
