@@ -34,8 +34,11 @@
 - Input that could hide a disclosure is refused: unknown fields and names, a phone module that
   nothing turns on, a service with no purpose, and data or a purpose that the store doesn't either
   cover or exempt. A store may name data that the app lacks. One bad file stops the whole command.
+- A field that's given twice is refused, and so is a send to its own module or a blank `unlinked_by`.
+  A module's `runs`, a brand's `features` and `services`, and a declaration's `linked` have no default.
 - A brand with no declarations under the store's name has declared nothing. A declaration in words
   that the store doesn't have is needless. Names have to match exactly.
 - Where no one feature drops a disclosure, `drops` names one set that does, from which no feature
   can be spared. A smaller set may exist. For ending a link, it tries only single features.
 - A label is in the store's order, and each path is a shortest one to the service that it names.
+  That's the nearest service that calls for the disclosure, or if it's linked, the nearest where it is.

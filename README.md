@@ -66,27 +66,48 @@ JSON, as this module in src/ would:
 
 ## What's proved
 
-For every app, store and brand that gets a label:
+These hold of what `Labeler` returns, for every app, store and brand:
 
-- Every disclosure has a path that starts where an enabled module collects data, takes only described
-  steps through enabled modules, and ends at a service where the store asks for that disclosure.
-- Every such path has its disclosure on the label.
-- Identifiers are linked, and a link survives every combination, and every send that has no
-  `unlinked_by`. A disclosure is linked if its data is linked in any service that calls for it, and
-  then it has a real chain of steps from an identifier.
-- Disabled modules hold no data.
-- Given a label and a list of declarations, the findings are exactly the differences between them,
-  and the repeats.
+- **Labels.** Every disclosure has a path that starts where an enabled module collects data, takes
+  only described steps through enabled modules, and ends at a service where the store asks for that
+  disclosure. Every such path has its disclosure on the label. Disabled modules hold no data.
+- **Links.** Identifiers are linked, and a link survives every combination, and every send that has
+  no `unlinked_by`. A disclosure is linked exactly when its data is linked in a service that calls
+  for it, and then it has a real chain of steps from an identifier.
+- **`check`.** A brand passes exactly when what it declared to this store has each line of its label
+  once, with the right link, and nothing else. Otherwise the findings are exactly the differences
+  and the repeats, each listed once.
+- **`drops`.** Each disclosure gets its advice once. That names exactly the features that would each
+  drop it alone, and exactly those that would each keep it but end its link. If no one feature drops
+  it, the advice is a set that does, with none to spare, or that it stays with no features, and then
+  it does. A brand that takes the advice to drop a disclosure gets a label without it.
+- **`trace`.** Each kind of data that's held is listed with exactly the services that hold it, and
+  exactly the modules where it's linked.
+- **Refusals.** An app, a store or a brand is refused exactly when it breaks one of the rules in its
+  `is_valid`. So none gets an answer with an unknown module, feature, service or kind of data in the
+  app or the brand, an identifier anywhere in an unlinked message, or data or a purpose that the
+  store neither covers nor exempts.
 
 A label is a map keyed by data type and purpose, so it can't list a pair twice.
 
+## Where the proofs stop
+
+- They begin at the `App`, `Store` and `Brand` records and end at the library's answers. They don't
+  cover the JSON or the command.
+- They're about calls that return. That a call ends, and doesn't panic, is only tested. Lookups that
+  ought never to miss, such as of a topic's place in the store's order, are checked at run time.
+- They rest on definitions: of a step in [src/hops.stet](src/hops.stet), of what a store asks for in
+  [src/definitions.stet](src/definitions.stet), and of paths and links in
+  [src/edition.stet](src/edition.stet). To test those, labels and advice are compared with a slow,
+  separate model on random apps.
+
 ## What's only tested
 
-- Naming the features to remove. It's compared with a slow, separate model on random apps, as are
-  whole labels.
-- Reading the files, which ones are refused, picking the declarations for the right store, the
-  `trace` summary, and all that's printed.
-- That the search ends, and how soon. For forty brands of an app with 330 modules, `drops` takes
-  about 2 seconds, and the other commands under a tenth of one.
+- Reading the files, and refusing fields that are unknown, missing or given twice.
+- All that's printed, and the exit codes.
+- The order of labels, findings and advice, that a path is a shortest one, and that a line of `drops`
+  or `trace` repeats no name.
+- Speed. For forty brands of an app with 330 modules, `drops` takes about 2 seconds, and the other
+  commands under a tenth of one. test/agency.py prints those times, and sets no limit on them.
 
 Nothing can check that the description matches what the app really does.
