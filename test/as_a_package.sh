@@ -1,0 +1,58 @@
+#!/bin/sh
+# Adds the library to a new project, as a user would, and asks it each question from there.
+set -eu
+
+library=$(cd "$(dirname "$0")/.." && pwd)
+scratch=$(mktemp -d)
+trap 'rm -rf "$scratch"' EXIT
+
+cd "$scratch"
+stet new user tool empty
+cd user
+stet add "$library" agency/privacy
+
+cat > src/main.stet <<'END'
+import agency/privacy { App, Brand, Combination, Declaration, Kind, Labeler, Module, Send, Store }
+
+fn main() {
+  var app = App { data: Map.of_pairs([("id", Kind.identifier), ("place", :plain)]), modules: Map() }
+  app.features["finder"] = ["gps"]
+  app.modules["maps"] = Module { runs: :outside, purposes: ["ads"] }
+  app.modules["gps"] = Module {
+    runs: :phone,
+    collects: ["id", "place"],
+    combines: [Combination { data: ["id", "place"] }],
+    sends: [Send { data: ["place"], to: "maps" }],
+  }
+
+  store = Store {
+    name: "Store",
+    data_types: Map.of_pairs([("Location", ["place"])]),
+    purposes: Map.of_pairs([("Ads", ["ads"])]),
+    exempt_data: ["id"],
+  }
+
+  var brand = Brand { name: "Bakery", features: ["finder"], services: ["maps"] }
+  brand.declared["Store"] = [Declaration { data_type: "Location", purpose: "Ads", linked: false }]
+
+  labeler = Labeler(app, store)
+  for topic, disclosure in labeler.label(brand) {
+    Console.print("{topic.data_type} {topic.purpose} {disclosure.is_linked()}")
+  }
+
+  for finding in labeler.check(brand).findings { Console.print("{finding.problem}") }
+  for removal in labeler.removals(brand) {
+    if removal.drop is :any_of(features) { Console.print(features.join(" ")) }
+  }
+
+  Console.print(labeler.fates(brand)["place"].services.join(" "))
+}
+END
+
+stet run > answers
+diff - answers <<'END'
+Location Ads true
+missing_link
+finder
+maps
+END
