@@ -1,6 +1,6 @@
 // These tests run the real main on a simulated machine.
 import server/scenarios { CommandResult, run_command, write_file }
-import ./samples
+import ../samples
 
 fn with_examples(scene: fn()) {
   files = [

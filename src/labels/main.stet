@@ -5,11 +5,8 @@ import cli
 import io
 import json { Json }
 import printf
+import privacy { App, Brand, Labeler, Store }
 import system
-import ./app { App }
-import ./brand { Brand }
-import ./definitions { Store }
-import ./privacy { Labeler }
 import ./report
 
 // Derives the privacy label for each brand of an app.

@@ -1,12 +1,5 @@
 // Words the library's answers for people, as lines of text.
-import ./audit { Problem }
-import ./definitions { Topic }
-import ./fate { Fate }
-import ./hops { Hop }
-import ./label { Disclosure, Label }
-import ./privacy { Audit }
-import ./reach { Route }
-import ./removal { Drop, Removal }
+import privacy { Audit, Disclosure, Drop, Fate, Hop, Label, Problem, Removal, Route, Topic }
 
 pub fn label_lines(label: Label) -> List<Text> {
   if label.is_empty() { return ["Nothing to disclose."] }
