@@ -6,9 +6,9 @@ client declared, and names the features whose removal would drop a disclosure.
 
 ## Run it
 
-    stet build
-    tmp/main label examples/app.json examples/store.json examples/brands/*.json
-    tmp/main check examples/app.json examples/store.json examples/brands/*.json
+    stet build src/labels/main.stet -o tmp/labels
+    tmp/labels label examples/app.json examples/store.json examples/brands/*.json
+    tmp/labels check examples/app.json examples/store.json examples/brands/*.json
 
 | Command | Prints, for each brand |
 |-|-|
@@ -49,15 +49,13 @@ and `features`, which each list the modules that they turn on. A module has:
 
 ## The library
 
-Start from `Labeler` in [src/privacy.stet](src/privacy.stet), which has `label`, `check`, `removals`
-and `fates`. It uses no files. Build an `App`, a `Store` and a `Brand` as records, or read them from
-JSON, as this module in src/ would:
+Add it to your project with `stet add DIR agency/privacy`, where DIR is this folder. Start from
+`Labeler` in [privacy.stet](privacy.stet), which has `label`, `check`, `removals` and `fates`. It
+uses no files. Build an `App`, a `Store` and a `Brand` as records, or read them from JSON. Use
+`decode_strict`, since plain `decode` would skip a misspelled `sends`, and hide its disclosures.
 
+    import agency/privacy { App, Brand, Labeler, Store }
     import json
-    import ./app { App }
-    import ./brand { Brand }
-    import ./definitions { Store }
-    import ./privacy { Labeler }
 
     pub fn is_declared_correctly(app_json: Str, store_json: Str, brand_json: Str) -> Bool {
       labeler = Labeler(json.decode_strict<App>(app_json), json.decode_strict<Store>(store_json))

@@ -91,7 +91,7 @@ spec fn App.knows_all(self, names: [Text]) -> Bool {
 }
 
 // Refuses a description in which a slip, such as a misspelled name, could hide a disclosure.
-pub fn App.validate(self) {
+pub fn App.validate(self) fails Invalid {
   claim succeeds == @is_valid()
 
   var in_features = Set<Text>()

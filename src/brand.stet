@@ -1,6 +1,6 @@
 // One client's version of the app, and the modules that it turns on.
 import json { Json }
-import ./app { App, invalid }
+import ./app { App, Invalid, invalid }
 import ./audit { Declaration }
 
 // Neither list has a default, since a brand that forgot one would get too short a label.
@@ -19,7 +19,7 @@ pub spec fn Brand.is_valid(self, app: App) -> Bool {
   }
 }
 
-pub fn Brand.validate(self, app: App) {
+pub fn Brand.validate(self, app: App) fails Invalid {
   claim succeeds == @is_valid(app)
 
   for feature in @features {

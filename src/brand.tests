@@ -1,4 +1,3 @@
-import ./app { Invalid }
 import ./samples
 
 fn enabled(features: List<Text>, services: List<Text>) -> List<Text> {

@@ -1,6 +1,6 @@
 // A store's disclosure definitions, which put the app's data and purposes in the store's words.
 import json { Json }
-import ./app { App, invalid }
+import ./app { App, Invalid, invalid }
 import ./hops { Place }
 
 pub data Store {
@@ -28,7 +28,7 @@ spec fn is_accounted_for(name: Text, terms: Map<Text, List<Text>>, exempt: [Text
   exempt.has(name) != any term, _ in terms { covers(terms, term, name) }
 }
 
-pub fn Store.validate(self, app: App) {
+pub fn Store.validate(self, app: App) fails Invalid {
   claim succeeds == @is_valid(app)
 
   for data, _ in app.data { validate_cover("data", data, @data_types, @exempt_data) }
@@ -62,7 +62,7 @@ spec fn covers(terms: Map<Text, List<Text>>, term: Text, name: Text) -> Bool {
 }
 
 // The list may repeat a topic.
-pub fn Store.topics_for(self, app: App, place: Place) -> List<Topic> {
+internal fn Store.topics_for(self, app: App, place: Place) -> List<Topic> {
   claim every topic: Topic { result.has(topic) == @calls_for(app, place, topic) }
 
   module = app.modules.get(place.module) else return []
@@ -91,7 +91,7 @@ fn covering(terms: Map<Text, List<Text>>, name: Text) -> List<Text> {
 }
 
 // A key that sorts the store's own topics as its definitions list them.
-pub fn Store.rank(self, topic: Topic) -> (Int, Int) {
+internal fn Store.rank(self, topic: Topic) -> (Int, Int) {
   data_type = @data_types.position(topic.data_type) else panic("the type is one of the store's")
   purpose = @purposes.position(topic.purpose) else panic("the purpose is one of the store's")
   (data_type, purpose)

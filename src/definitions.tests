@@ -1,4 +1,3 @@
-import ./app { Invalid }
 import ./samples
 
 fn Store.topics(self, module: Str, data: Str) -> List<Text> {

@@ -48,18 +48,19 @@ spec fn is_unavoidable(edition: Edition, store: Store, topic: Topic) -> Bool {
 }
 
 // What it says is so, and it leaves out no feature that would be enough by itself.
-pub spec fn Removal.is_right(self, edition: Edition, store: Store) -> Bool {
+pub spec fn is_right(removal: Removal, edition: Edition, store: Store) -> Bool {
   opaque
   (every feature: Text {
-    @unlinking.has(feature) == unlinks(edition, store, @topic, feature)
+    removal.unlinking.has(feature) == unlinks(edition, store, removal.topic, feature)
   })
     and (every feature: Text {
-      (@drop is :any_of(named) and named.has(feature)) == drops(edition, store, @topic, feature)
+      (removal.drop is :any_of(named) and named.has(feature))
+        == drops(edition, store, removal.topic, feature)
     })
-    and match @drop {
+    and match removal.drop {
       :any_of(named) => named.size > 0
-      :all_of(named) => named.size > 1 and drop_together(edition, store, @topic, named)
-      :unavoidable => is_unavoidable(edition, store, @topic)
+      :all_of(named) => named.size > 1 and drop_together(edition, store, removal.topic, named)
+      :unavoidable => is_unavoidable(edition, store, removal.topic)
     }
 }
 
@@ -106,7 +107,7 @@ pub fn removals(app: App, store: Store, brand: Brand) -> List<Removal> {
   }
 
   claim result.all_distinct(removal => removal.topic)
-  claim every removal in result { removal.is_right(edition, store) }
+  claim every removal in result { is_right(removal, edition, store) }
 
   traced = trace(app, brand.enabled_modules(app))
   prove edition.is_traced_by(traced)
@@ -147,7 +148,7 @@ fn removal_for(
     is_outline_of(smaller, edition.without([feature]), store)
   }
 
-  claim result.topic == topic and result.is_right(edition, store)
+  claim result.topic == topic and is_right(result, edition, store)
 
   var dropping = List<Text>(), unlinking = List<Text>()
   for feature, smaller in without {

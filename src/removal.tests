@@ -1,6 +1,6 @@
 import ./app { Combination, Send }
 import ./model { World }
-import ./privacy { Labeler }
+import ../privacy { Labeler }
 import ./samples
 
 fn removal_of(features: List<Text>, services: List<Text>, data_type: Str) -> Removal {

@@ -4,6 +4,7 @@ import json
 import os
 import random
 import subprocess
+import tempfile
 import time
 
 FEATURES, SERVICES, KINDS, BRANDS = 60, 30, 80, 40
@@ -120,6 +121,8 @@ def lost_output():
     assert done.returncode == 3 and done.stderr.startswith(b"labels: output was lost: "), done
 
 
-forty_brands()
-long_chain()
-lost_output()
+with tempfile.TemporaryDirectory() as scratch:
+    os.chdir(scratch)
+    forty_brands()
+    long_chain()
+    lost_output()

@@ -1,23 +1,52 @@
 // The library's entry point. A Labeler answers for any brand of one app, in one store's words.
-import ./app { App, Invalid }
-import ./audit { Finding, findings, is_true, says_exactly }
-import ./brand { Brand }
-import ./definitions { Store, Topic }
-import ./edition { Edition, a_trace_is_exact, more_modules_disclose_more }
-import ./fate { Fate, fates }
-import ./hops { Place }
-import ./label { Label, derive }
-import ./proved
-import ./reach { Route }
-import ./removal { Removal, removals }
-import ./trace { Trace, is_real_path, trace }
+pub module
+
+import ./src/app
+import ./src/audit { findings, is_true, says_exactly }
+import ./src/brand
+import ./src/definitions
+import ./src/edition { Edition, a_trace_is_exact, more_modules_disclose_more }
+import ./src/fate { fates }
+import ./src/hops
+import ./src/label { derive }
+import ./src/proved
+import ./src/reach
+import ./src/removal { is_right, removals }
+import ./src/trace as tracing { Trace, is_real_path, trace }
+
+// What a caller describes, and a mistake in it.
+pub type App = app.App
+pub type Kind = app.Kind
+pub type Module = app.Module
+pub type Location = app.Location
+pub type Combination = app.Combination
+pub type Send = app.Send
+pub type Store = definitions.Store
+pub type Brand = brand.Brand
+pub type Declaration = audit.Declaration
+pub type Invalid = app.Invalid
+
+// What a caller gets back.
+pub type Label = label.Label
+pub type Topic = definitions.Topic
+pub type Disclosure = label.Disclosure
+pub type Link = tracing.Link
+pub type Route = reach.Route
+pub type Hop = hops.Hop
+pub type How = hops.How
+pub type Place = hops.Place
+pub type Finding = audit.Finding
+pub type Problem = audit.Problem
+pub type Removal = removal.Removal
+pub type Drop = removal.Drop
+pub type Fate = fate.Fate
 
 pub type Labeler { pub readonly app: App, pub readonly store: Store }
   claim @app.is_valid() and @store.is_valid(@app)
 
 pub type Refusal = bad_app(Invalid) | bad_store(Invalid)
 
-pub fn Labeler.new(take app: App, take store: Store) -> Labeler {
+pub fn Labeler.new(take app: App, take store: Store) -> Labeler fails Refusal {
   claim succeeds == ((old app).is_valid() and (old store).is_valid(old app))
   claim if succeeds {
     identical(result.app, old app) and identical(result.store, old store)
@@ -29,7 +58,7 @@ pub fn Labeler.new(take app: App, take store: Store) -> Labeler {
 }
 
 // This, like each method below, fails if the brand names a feature or a service that the app lacks.
-pub fn Labeler.trace(self, brand: Brand) -> Trace {
+fn Labeler.trace(self, brand: Brand) -> Trace {
   claim succeeds == brand.is_valid(@app)
   claim if succeeds { Edition.of(@app, brand).is_traced_by(result) }
 
@@ -37,14 +66,14 @@ pub fn Labeler.trace(self, brand: Brand) -> Trace {
   trace(@app, brand.enabled_modules(@app))
 }
 
-pub fn Labeler.fates(self, brand: Brand) -> Map<Text, Fate> {
+pub fn Labeler.fates(self, brand: Brand) -> Map<Text, Fate> fails Invalid {
   claim succeeds == brand.is_valid(@app)
   claim if succeeds { identical(result, fates(@trace(brand))) }
 
   fates(@trace(brand))
 }
 
-pub fn Labeler.label(self, brand: Brand) -> Label {
+pub fn Labeler.label(self, brand: Brand) -> Label fails Invalid {
   spec enabled = brand.enabled_modules(@app)
   spec edition = Edition.of(@app, brand)
 
@@ -103,7 +132,7 @@ pub fn Labeler.label(self, brand: Brand) -> Label {
 pub data Audit { label: Label, findings: List<Finding> }
 
 // A brand with no entry for this store has declared nothing.
-pub fn Labeler.check(self, brand: Brand) -> Audit {
+pub fn Labeler.check(self, brand: Brand) -> Audit fails Invalid {
   spec declared = brand.declared.get(@store.name) else []
 
   claim succeeds == brand.is_valid(@app)
@@ -122,7 +151,7 @@ pub fn Labeler.check(self, brand: Brand) -> Audit {
   Audit { findings: findings(label, brand.declared.get(@store.name) else []), label }
 }
 
-pub fn Labeler.removals(self, brand: Brand) -> List<Removal> {
+pub fn Labeler.removals(self, brand: Brand) -> List<Removal> fails Invalid {
   spec edition = Edition.of(@app, brand)
 
   claim succeeds == brand.is_valid(@app)
@@ -134,7 +163,7 @@ pub fn Labeler.removals(self, brand: Brand) -> List<Removal> {
 
   claim if succeeds {
     result.all_distinct(removal => removal.topic)
-      and every removal in result { removal.is_right(edition, @store) }
+      and every removal in result { is_right(removal, edition, @store) }
   }
 
   brand.validate(@app)
@@ -161,7 +190,7 @@ pub proof fn taking_the_advice_works(
 
   before = Edition.of(labeler.app, brand)
   after = Edition.of(labeler.app, smaller)
-  prove removal.is_right(before, labeler.store)
+  prove is_right(removal, before, labeler.store)
   match removal.drop {
     :any_of(named) => if named.first_where(feature => not smaller.features.has(feature))
         is some(gone) {

@@ -1,5 +1,5 @@
 import json
-import ./samples
+import ./src/samples
 
 fn labeler() -> Labeler { Labeler(samples.app(), samples.store()) }
 
