@@ -176,6 +176,28 @@ test "a finding fails the check wherever its brand comes" with scenarios {
   })
 }
 
+test "one finding of any kind is enough to fail the check" with scenarios {
+  crashes = `{"data_type": "Crash Data", "purpose": "App Functionality", "linked": false}`
+  device = `{"data_type": "Device ID", "purpose": "Third-Party Advertising", "linked": true}`
+  cases: List<(List<Text>, Str)> = [
+    ([device], "missing"),
+    ([device.replace("true", "false"), crashes], "missing link"),
+    ([device, crashes, crashes.replace("Crash Data", "User ID")], "needless"),
+    ([device, crashes.replace("false", "true")], "needless link"),
+    ([device, crashes, crashes], "repeated"),
+  ]
+  with_examples(() => {
+    brand = `{"name": "X", "features": ["ads"], "services": ["ad_network"], "declared": `
+    for (declared, problem) in cases {
+      write_file("x", brand + `{"App Store": [` + declared.join(", ") + `]}}`)
+      checked = run_command("check app store x")
+      findings = checked.stdout.lines()[1..].filter(line => not line.starts_with("    "))
+      expect findings.map(line => line.trim().cut(':').0) == [problem]
+      expect checked.exit_code == 1
+    }
+  })
+}
+
 test "every command stops at a bad brand, whose words can't forge a line" with scenarios {
   with_examples(() => {
     write_file("x", `{"name": "X", "features": ["shop"], "services": ["maps", "a\nb"]}`)
