@@ -1,0 +1,57 @@
+// The proofs end at the library's answers. These tests read the printed lines back, to see that
+// they say the same.
+import privacy { Labeler }
+import ../model
+
+// Says whether each topic on a printed label is linked.
+fn read_label(lines: [Text]) -> List<(Topic, Bool)> {
+  if lines == ["Nothing to disclose."] { return [] }
+  var topics = List<(Topic, Bool)>(), data_type: Text = ""
+  for line in lines.filter(line => not line.starts_with("    ")) {
+    match line.trim().cut_text(", ") {
+      (heading, none) => data_type = heading
+      (purpose, some(words)) => topics.push((Topic { data_type, purpose }, words == "linked"))
+    }
+  }
+
+  topics
+}
+
+fn read_names(words: Str, separator: Str) -> List<Text> {
+  words.split_text(separator).map(name => copy name)
+}
+
+fn read_drop(line: Str) -> Drop {
+  if line == "  it stays even with no features" { return :unavoidable }
+  names = line.strip_prefix("  to drop it, remove ") else panic("the line is advice")
+  together = names.strip_suffix(" together") else return :any_of(read_names(names, " or "))
+  :all_of(read_names(together, " and "))
+}
+
+fn read_removals(lines: [Text]) -> List<Removal> {
+  var removals = List<Removal>()
+  for at, line in lines {
+    if line.cut_text(" for ") is (data_type, some(purpose)) {
+      topic = Topic { data_type, purpose }
+      removals.push(Removal { topic, drop: read_drop(lines[at + 1]), unlinking: [] })
+    } else if line.strip_prefix("  to unlink it, remove ") is some(names) {
+      removals[removals.size - 1].unlinking = read_names(names, " or ")
+    }
+  }
+
+  removals
+}
+
+test "a printed label has the model's topics and links" (seed: u64) {
+  for world in model.worlds(seed) {
+    label = Labeler(world.app, world.store).label(world.brand)
+    expect read_label(label_lines(label)) == world.label().into_list()
+  }
+}
+
+test "printed advice leaves nothing out" (seed: u64) {
+  for world in model.worlds(seed) {
+    removals = Labeler(world.app, world.store).removals(world.brand)
+    expect read_removals(removal_lines(removals)) == removals
+  }
+}
