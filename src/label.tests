@@ -67,6 +67,23 @@ test "of two services that call for the same disclosure, the nearer is named" {
   expect label_of(app, ["store_finder"], ["maps"])[topic].place.module == "maps"
 }
 
+test "no nearer service calls for the same disclosure, with the same link" (seed: u64) {
+  for world in model.worlds(seed) {
+    distances = world.distances()
+    state = world.state()
+    for topic, disclosure in derived(world) {
+      purposes = world.store.purposes[topic.purpose]
+      for (name, data), is_linked in state {
+        if is_linked == disclosure.is_linked()
+            and world.store.data_types[topic.data_type].has(data)
+            and world.app.modules[name].purposes.any(purpose => purposes.has(purpose)) {
+          expect disclosure.path.hops.size <= distances[(name, data)]
+        }
+      }
+    }
+  }
+}
+
 test "emptying the disabled modules changes neither the label nor its paths" (seed: u64) {
   world = model.random_world(seed)
   var emptied = copy world

@@ -132,8 +132,8 @@ fn World.round(self, edit state: State) {
   }
 }
 
-// Says whether each topic on the label is linked.
-pub fn World.label(self) -> Map<Topic, Bool> {
+// Runs the modules until nothing changes.
+pub fn World.state(self) -> State {
   var state = State()
   loop {
     before = copy state
@@ -141,6 +141,12 @@ pub fn World.label(self) -> Map<Topic, Bool> {
     if state == before { break }
   }
 
+  state
+}
+
+// Says whether each topic on the label is linked.
+pub fn World.label(self) -> Map<Topic, Bool> {
+  state = @state()
   var label = Map<Topic, Bool>()
   for data_type, data_names in @store.data_types {
     for purpose, purpose_names in @store.purposes {
