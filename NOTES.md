@@ -9,6 +9,23 @@
    apply to all that it holds. A server that treats data differently is written as several services.
 4. **"Each data type and purpose once"** is read as once for each pair. If a pair arises both linked
    and unlinked, it's listed once, as linked.
+5. **If a receiver links one part of a message, is the rest linked?** We assumed not. A server that
+   gets a session's number with a position, and joins that number to an account, has the position
+   "not linked", unless its own `combines` joins the position too. Treating each message as a
+   combination at its receiver would link it, but also data that merely travels with a common type,
+   such as a timestamp. Until this is settled, a label can understate a link.
+6. **Does making an identifier link what it's made from?** We assumed not, unless the identifier is
+   also in the group. So the parts of a fingerprint are "not linked", even at the service that makes
+   it. The alternative is to join them to it always.
+7. **Does data leave the phone when something that's made from it does?** We assumed not: new data
+   is disclosed as its own type. If only interests are sent, the position behind them "stays on the
+   phone", and if the store exempts interests, nothing is disclosed. The alternative is to disclose
+   the parts too.
+8. **Should a description be refused for naming something that has no effect?** We accept a send of
+   data that its module can never hold, a store that names data or purposes that the app lacks, and
+   declarations under any store's name, so that files can be shared or written ahead. So a forgotten
+   `collects` silently shortens a label, and so does a store's misspelling of a name that it also
+   lists correctly elsewhere. Refusing them would catch those slips.
 
 ## Rules that must always hold
 1. Every disclosure comes with a real path through enabled modules.
@@ -23,17 +40,15 @@
 ## Other rules
 - A send or a combination works on whichever of its data the module holds. One part is enough to
   make new data, which is linked if any part is.
-- New data is disclosed as its own type, and not as the types that it was made from. Making an
-  identifier doesn't link its parts, unless the identifier is also in their group.
 - Order within a module doesn't count: data that's linked there is linked in all that it sends,
   apart from sends with `unlinked_by`. Links don't travel upstream.
 - Unlinked data is linked again if it's later joined to linked data.
 - A message with an identifier in it can't be `unlinked_by` anything, not even hashing.
 - Services may combine data and send it on, to each other or to the phone. They can't collect.
 - A module stays on while any of the brand's features has it. Features don't turn on services.
-- Input that could hide a disclosure is refused: unknown fields and names, a phone module that
-  nothing turns on, a service with no purpose, and data or a purpose that the store doesn't either
-  cover or exempt. A store may name data that the app lacks. One bad file stops the whole command.
+- These slips could hide a disclosure, and are refused: unknown fields, unknown names (but see
+  question 8), a phone module that nothing turns on, a service with no purpose, and data or a purpose
+  that the store doesn't either cover or exempt. One bad file stops the whole command.
 - A field that's given twice is refused, and so is a send to its own module or a blank `unlinked_by`.
   A module's `runs`, a brand's `features` and `services`, and a declaration's `linked` have no default.
 - A brand with no declarations under the store's name has declared nothing. A declaration in words

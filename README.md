@@ -38,7 +38,7 @@ and `features`, which each list the modules that they turn on. A module has:
 | `purposes` | what a service uses all of its data for |
 | `collects` | the data that a module on the phone gathers |
 | `combines` | groups of `data` that it joins. A group's `makes` names new data that's made from it |
-| `sends` | messages, each with its `data` and the module that it goes `to`. Data in one message is joined. `unlinked_by` names a step that removes the link |
+| `sends` | messages, each with its `data` and the module that it goes `to`. If any of a message's data is linked at the sender, all of it arrives linked. `unlinked_by` names a step that removes the link |
 
 **The store** ([example](examples/store.json)) has a `name`, and lists the app's data under its
 `data_types` and the app's purposes under its `purposes`. What it doesn't ask about goes in
@@ -71,7 +71,9 @@ These hold of what `Labeler` returns, for every app, store and brand:
   disclosure. Every such path has its disclosure on the label. Disabled modules hold no data.
 - **Links.** Identifiers are linked, and a link survives every combination, and every send that has
   no `unlinked_by`. A disclosure is linked exactly when its data is linked in a service that calls
-  for it, and then it has a real chain of steps from an identifier.
+  for it, and then it has a real chain of steps from an identifier. "Linked" doesn't include the rest
+  of a message whose receiver links one part, or the parts that an identifier is made from
+  (questions 5 and 6 in [NOTES.md](NOTES.md)).
 - **`check`.** A brand passes exactly when what it declared to this store has each line of its label
   once, with the right link, and nothing else. Otherwise the findings are exactly the differences
   and the repeats, each listed once.
@@ -103,9 +105,11 @@ A label is a map keyed by data type and purpose, so it can't list a pair twice.
 
 - Reading the files, and refusing fields that are unknown, missing or given twice.
 - All that's printed, and the exit codes.
-- The order of labels, findings and advice, that a path is a shortest one, and that a line of `drops`
-  or `trace` repeats no name.
+- The order of labels, findings and advice, that a path is a shortest one and goes to the nearest
+  service, and that a line of `drops` or `trace` repeats no name.
 - Speed. For forty brands of an app with 330 modules, `drops` takes about 2 seconds, and the other
   commands under a tenth of one. test/agency.py prints those times, and sets no limit on them.
+  Time grows with the square of a message's size, and for `drops`, of the number of features. With
+  60 features, and 80 kinds of data in a message to each of 30 services, `drops` takes 2 seconds a brand.
 
 Nothing can check that the description matches what the app really does.

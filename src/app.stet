@@ -25,7 +25,8 @@ pub type Location = phone | outside
 // Joins whichever of this data the module holds, and may make new data from it.
 pub data Combination { data: List<Text>, makes: Text? = none }
 
-// One message, with whichever of this data the module holds. What travels together is joined.
+// One message, with whichever of this data the module holds. If any of it is linked at the sender,
+// all of it arrives linked.
 pub data Send {
   data: List<Text>,
   to: Text,

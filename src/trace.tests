@@ -59,6 +59,26 @@ test "data that's made from linked data is linked, and an identifier can be made
   expect state(app, [], "shell", "ad_id") == "linked"
 }
 
+// This and the next test record what we do about open questions in NOTES.md.
+test "a link that arises at the receiver doesn't spread to the rest of a message" {
+  var app = samples.app()
+  app.modules["shell"].sends.push(Send { data: ["taps", "crashes"], to: "backend" })
+  app.modules["backend"].combines.push(Combination { data: ["account_id", "taps"] })
+  expect state(app, ["accounts"], "backend", "taps") == "linked"
+  expect state(app, ["accounts"], "backend", "crashes") == "unlinked"
+  app.modules["backend"].combines.push(Combination { data: ["taps", "crashes"] })
+  expect state(app, ["accounts"], "backend", "crashes") == "linked"
+}
+
+test "making an identifier links its parts only if it's also in their group" {
+  var app = samples.app()
+  app.modules["crash_desk"].combines.push(Combination { data: ["crashes"], makes: "ad_id" })
+  expect state(app, [], "crash_desk", "ad_id") == "linked"
+  expect state(app, [], "crash_desk", "crashes") == "unlinked"
+  app.modules["crash_desk"].combines[0].data.push("ad_id")
+  expect state(app, [], "crash_desk", "crashes") == "linked"
+}
+
 test "a link is explained from where its identifier was collected" {
   app = samples.app()
   traced = trace(app, samples.brand(["accounts"], ["metrics"]).enabled_modules(app))
