@@ -56,3 +56,17 @@ missing_link
 finder
 maps
 END
+
+# A caller who doesn't catch a refusal is still told its reason.
+cat > src/main.stet <<'END'
+import agency/privacy { App, Kind, Labeler, Store }
+
+fn main() {
+  app = App { data: Map.of_pairs([("place", Kind.plain)]), modules: Map() }
+  _ = Labeler(app, Store { name: "Store", data_types: Map(), purposes: Map() })
+}
+END
+
+if stet run 2> refusal; then exit 1; fi
+cat refusal
+grep -q "data 'place' is neither covered nor exempt" refusal
