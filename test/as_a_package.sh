@@ -49,6 +49,10 @@ fn main() {
 }
 END
 
+# That program catches nothing, so stet warns of any failure of ours that a log can't show.
+stet check > checked 2>&1 || { cat checked; exit 1; }
+if grep warning: checked; then exit 1; fi
+
 stet run > answers
 diff - answers <<'END'
 Location Ads true
