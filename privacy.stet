@@ -46,6 +46,15 @@ pub type Labeler { pub readonly app: App, pub readonly store: Store }
 
 pub type Refusal = bad_app(Invalid) | bad_store(Invalid)
 
+pub Refusal is Shown {
+  fn text(self) -> Text {
+    match self {
+      :bad_app(e) => "in the app, {e.message}"
+      :bad_store(e) => "in the store, {e.message}"
+    }
+  }
+}
+
 pub fn Labeler.new(take app: App, take store: Store) -> Labeler fails Refusal {
   claim succeeds == ((old app).is_valid() and (old store).is_valid(old app))
   claim if succeeds {
