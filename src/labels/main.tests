@@ -1,4 +1,6 @@
 // These tests run the real main on a simulated machine.
+import json
+import privacy { Declaration, Module, Send }
 import server/scenarios { CommandResult, run_command, write_file }
 import ../samples
 
@@ -267,5 +269,113 @@ test "drops and trace say so when there's nothing" with scenarios {
       == CommandResult { stdout: "X (App Store)\n  Nothing to disclose.\n" }
     expect run_command("trace app store x")
       == CommandResult { stdout: "X (App Store)\n  Nothing is collected.\n" }
+  })
+}
+
+fn run_on(command: Str, app: App, store: Store, brand: Brand) -> CommandResult {
+  write_file("app", json.encode(app))
+  write_file("store", json.encode(store))
+  write_file("brand", json.encode(brand))
+  run_command("{command} app store brand")
+}
+
+// What a command prints for a brand of the session app, or of one like it.
+fn printed(command: Str, app: App, features: List<Text> = ["accounts", "finder"]) -> Text {
+  done = run_on(command, app, samples.session_store(), samples.brand(features))
+  expect done.exit_code == 0
+  done.stdout
+}
+
+const location_linked: Str = "  Location\n    Functionality, linked\n"
+const location_not_linked: Str = "  Location\n    Functionality, not linked\n"
+
+test "a position that's sent with a linked session number is linked" with scenarios {
+  with_examples(() => {
+    app = samples.session_app()
+    expect printed("label", app) == """
+      Test (S)
+        User ID
+          Functionality, linked
+            path: login collects account_id; login sends account_id to backend
+            link: account_id is an identifier
+        Location
+          Functionality, linked
+            path: gps collects position; gps sends position to backend
+            link: login collects account_id; login sends account_id with session to backend; backend joins session to position, sent together by gps
+
+      """
+    expect printed("trace", app)
+      .lines()
+      .has("  position: held outside by backend; linked in backend")
+    expect printed("drops", app).lines().last_items(3) == [
+      "  Location for Functionality",
+      "    to drop it, remove finder",
+      "    to unlink it, remove accounts",
+    ]
+  })
+}
+
+test "a client who declares that position as not linked fails the check" with scenarios {
+  with_examples(() => {
+    var brand = samples.brand(["accounts", "finder"])
+    brand.declared["S"] = [
+      Declaration { data_type: "User ID", purpose: "Functionality", linked: true },
+      Declaration { data_type: "Location", purpose: "Functionality", linked: false },
+    ]
+    checked = run_on("check", samples.session_app(), samples.session_store(), brand)
+    expect checked.exit_code == 1
+    expect checked.stdout.lines()[1..].filter(line => not line.starts_with("    "))
+      == ["  missing link: Location for Functionality"]
+  })
+}
+
+test "an unlinked message joins nothing, and nor do separate ones" with scenarios {
+  with_examples(() => {
+    var app = samples.session_app()
+    app.modules["gps"].sends[0].unlinked_by = "noise"
+    expect printed("label", app).contains(location_not_linked)
+    app.modules["gps"].sends = [
+      Send { data: ["session"], to: "backend" },
+      Send { data: ["position"], to: "backend" },
+    ]
+    expect printed("label", app).contains(location_not_linked)
+  })
+}
+
+test "a message joins only what its sender holds for this brand" with scenarios {
+  with_examples(() => {
+    var app = samples.session_app()
+    app.modules["gps"].collects = ["position"]
+    app.features["visits"] = ["counter"]
+    app.modules["counter"] = Module {
+      runs: :phone,
+      collects: ["session"],
+      sends: [Send { data: ["session"], to: "gps" }],
+    }
+
+    expect printed("label", app).contains(location_not_linked)
+    all: List<Text> = ["accounts", "finder", "visits"]
+    expect printed("label", app, all).contains(location_linked)
+    expect printed("drops", app, all).ends_with("    to unlink it, remove accounts or visits\n")
+  })
+}
+
+test "a disabled module's message doesn't join what others send" with scenarios {
+  with_examples(() => {
+    var app = samples.session_app()
+    app.modules["weather"] = Module {
+      runs: :phone,
+      always_on: true,
+      collects: ["position"],
+      sends: [Send { data: ["position"], to: "backend" }],
+    }
+
+    expect printed("label", app, ["accounts"]).contains(location_not_linked)
+    expect printed("label", app).contains(location_linked)
+    expect printed("drops", app).lines().last_items(3) == [
+      "  Location for Functionality",
+      "    it stays even with no features",
+      "    to unlink it, remove accounts or finder",
+    ]
   })
 }
