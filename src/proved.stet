@@ -58,6 +58,23 @@ pub proof fn links_survive_a_send(
   }
 }
 
+// If any of a message is linked at its receiver, however that came about, all of it is. The message
+// has only what its sender holds.
+pub proof fn a_message_is_joined_at_its_receiver(
+  traced: Trace,
+  module: Text,
+  send: Send,
+  data: Text,
+  other: Text,
+) {
+  require traced.app.modules.get(module) is some(sender) and sender.sends.has(send)
+  require send.data.has(data) and send.data.has(other) and send.unlinked_by is none
+  require traced.holds(Place { module, data }) and traced.holds(Place { module, data: other })
+  require traced.is_linked(Place { module: send.to, data: other })
+
+  claim traced.is_linked(Place { module: send.to, data })
+}
+
 // If one part of a combination is linked, so are its other parts and what it makes.
 pub proof fn links_survive_a_combination(
   traced: Trace,

@@ -1,4 +1,5 @@
 import ./app { Combination, Send }
+import ./model
 import ./samples
 
 fn state(app: App, features: List<Text>, module: Str, data: Str) -> Str {
@@ -85,4 +86,12 @@ test "a link is explained from where its identifier was collected" {
   link = traced.link_to(Place { module: "metrics", data: "taps" }) else panic("it's linked")
   expect link.identifier.start == Place { module: "login", data: "account_id" }
   expect (link.identifier.hops + link.spread.hops).map(hop => hop.how) == [:sent, :joined, :sent]
+}
+
+test "data is held and linked just where the model says, on the phone too" (seed: u64) {
+  for world in model.worlds(seed) {
+    traced = trace(world.app, world.brand.enabled_modules(world.app))
+    expect Map.of(traced.places(), place => ((place.module, place.data), traced.is_linked(place)))
+      == world.state()
+  }
 }
