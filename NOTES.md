@@ -9,11 +9,6 @@
    apply to all that it holds. A server that treats data differently is written as several services.
 4. **"Each data type and purpose once"** is read as once for each pair. If a pair arises both linked
    and unlinked, it's listed once, as linked.
-5. **If a receiver links one part of a message, is the rest linked?** We assumed not. A server that
-   gets a session's number with a position, and joins that number to an account, has the position
-   "not linked", unless its own `combines` joins the position too. Treating each message as a
-   combination at its receiver would link it, but also data that merely travels with a common type,
-   such as a timestamp. Until this is settled, a label can understate a link.
 6. **Does making an identifier link what it's made from?** We assumed not, unless the identifier is
    also in the group. So the parts of a fingerprint are "not linked", even at the service that makes
    it. The alternative is to join them to it always.
@@ -31,7 +26,8 @@
 1. Every disclosure comes with a real path through enabled modules.
 2. Nothing that leaves the phone is left off the label, unless the store exempts it.
 3. Data joined to an identifier stays linked downstream, unless a declared step removes the link.
-   Nothing else is called linked.
+   That includes data that arrives in one message with data that's linked at the receiver. Nothing
+   else is called linked, and every link has a real chain from an identifier.
 4. Disabled modules contribute nothing.
 5. A label lists each data type and purpose once.
 6. A client's declarations pass only if they say exactly what the label says.
@@ -42,6 +38,8 @@
   make new data, which is linked if any part is.
 - Order within a module doesn't count: data that's linked there is linked in all that it sends,
   apart from sends with `unlinked_by`. Links don't travel upstream.
+- A message is joined at its receiver, on the phone or outside, unless it has `unlinked_by`. It has
+  only what its sender holds for this brand, whatever the receiver gets from others.
 - Unlinked data is linked again if it's later joined to linked data.
 - A message with an identifier in it can't be `unlinked_by` anything, not even hashing.
 - Services may combine data and send it on, to each other or to the phone. They can't collect.

@@ -38,7 +38,12 @@ and `features`, which each list the modules that they turn on. A module has:
 | `purposes` | what a service uses all of its data for |
 | `collects` | the data that a module on the phone gathers |
 | `combines` | groups of `data` that it joins. A group's `makes` names new data that's made from it |
-| `sends` | messages, each with its `data` and the module that it goes `to`. If any of a message's data is linked at the sender, all of it arrives linked. `unlinked_by` names a step that removes the link |
+| `sends` | messages, each with its `data` and the module that it goes `to`. A message is joined at its receiver: if any of its data is linked there, all of it is. `unlinked_by` names a step that removes the link, and such a message joins nothing |
+
+A description can't say whether a shared value, such as a timestamp, really ties two messages
+together, so we take it that it does. If one message has an account with a `timestamp`, and another
+to the same receiver has a `timestamp` with a position, the position is linked. Where it doesn't tie
+them, give each use its own name, such as `login_time` and `fix_time`, or write separate sends.
 
 **The store** ([example](examples/store.json)) has a `name`, and lists the app's data under its
 `data_types` and the app's purposes under its `purposes`. What it doesn't ask about goes in
@@ -70,10 +75,10 @@ These hold of what `Labeler` returns, for every app, store and brand:
   only described steps through enabled modules, and ends at a service where the store asks for that
   disclosure. Every such path has its disclosure on the label. Disabled modules hold no data.
 - **Links.** Identifiers are linked, and a link survives every combination, and every send that has
-  no `unlinked_by`. A disclosure is linked exactly when its data is linked in a service that calls
-  for it, and then it has a real chain of steps from an identifier. "Linked" doesn't include the rest
-  of a message whose receiver links one part, or the parts that an identifier is made from
-  (questions 5 and 6 in [NOTES.md](NOTES.md)).
+  no `unlinked_by`. If any of such a message is linked at its receiver, all of it is. A disclosure is
+  linked exactly when its data is linked in a service that calls for it, and then it has a real chain
+  of steps from an identifier. "Linked" doesn't include the parts that an identifier is made from
+  (question 6 in [NOTES.md](NOTES.md)).
 - **`check`.** A brand passes exactly when what it declared to this store has each line of its label
   once, with the right link, and nothing else. Otherwise the findings are exactly the differences
   and the repeats, each listed once.

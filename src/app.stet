@@ -25,8 +25,8 @@ pub type Location = phone | outside
 // Joins whichever of this data the module holds, and may make new data from it.
 pub data Combination { data: List<Text>, makes: Text? = none }
 
-// One message, with whichever of this data the module holds. If any of it is linked at the sender,
-// all of it arrives linked.
+// One message, with whichever of this data the module holds. If any of it is linked at the sender
+// or the receiver, all of it is linked at the receiver.
 pub data Send {
   data: List<Text>,
   to: Text,

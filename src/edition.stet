@@ -48,12 +48,13 @@ pub spec fn Edition.holds(self, place: Place) -> Bool {
   any path: Route { @has_path(path, place) }
 }
 
-// A link passes only to data that's really there, at both ends of the hop.
+// A link passes only between data that's really there, which for a message means at its sender too.
 pub spec fn Edition.passes_link(self, hop: Hop) -> Bool {
   is_described(@app, hop)
     and hop.how is not :sent_unlinked(_)
     and @holds(hop.to)
-    and @holds(Place { module: hop.from.module, data: hop.to.data })
+    and @holds(Place { module: hop.source(), data: hop.from.data })
+    and @holds(Place { module: hop.source(), data: hop.to.data })
 }
 
 pub spec fn Edition.has_link(self, spread: Route, end: Place) -> Bool {

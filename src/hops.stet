@@ -11,31 +11,41 @@ pub type How =
   | sent_unlinked(Text)  // This holds the name of the step that removes the link.
   | made
   | joined
-  | sent_with  // The two kinds of data are in one message, and `to` is at its receiver.
+  | sent_with            // The two kinds of data are in one message, and `to` is at its receiver.
+  | sent_together(Text)  // They're joined where they arrive in one message. This holds its sender.
 
 pub table moves_data(how: How) -> Bool {
-  :sent or :sent_unlinked(_) or :made => true
-  :joined or :sent_with               => false
+  :sent or :sent_unlinked(_) or :made        => true
+  :joined or :sent_with or :sent_together(_) => false
 }
 
 pub table passes_link(how: How) -> Bool {
-  :sent or :made or :joined or :sent_with => true
-  :sent_unlinked(_)                       => false
+  :sent or :made or :joined or :sent_with or :sent_together(_) => true
+  :sent_unlinked(_) => false
+}
+
+// The module whose send or combination this hop is part of.
+pub fn Hop.source(self) -> Str {
+  if @how is :sent_together(sender) { sender } else { @from.module }
 }
 
 // Whether the developers described this hop, whichever modules are enabled.
 pub spec fn is_described(app: App, hop: Hop) -> Bool {
-  app.modules.get(hop.from.module) is some(module)
+  app.modules.get(hop.source()) is some(module)
     and ((any send in module.sends { is_in_send(send, hop) })
       or (any combination in module.combines { is_in_combination(combination, hop) }))
 }
 
-spec fn is_in_send(send: Send, hop: Hop) -> Bool {
+pub spec fn is_in_send(send: Send, hop: Hop) -> Bool {
   is_same_data = hop.from.data == hop.to.data
   hop.to.module == send.to and send.data.has(hop.from.data) and match hop.how {
     :sent => is_same_data and send.unlinked_by is none
     :sent_unlinked(step) => is_same_data and send.unlinked_by == step
     :sent_with => not is_same_data and send.data.has(hop.to.data) and send.unlinked_by is none
+    :sent_together(_) => not is_same_data
+      and send.data.has(hop.to.data)
+      and send.unlinked_by is none
+      and hop.from.module == send.to
     :made | :joined => false
   }
 }
@@ -44,14 +54,26 @@ spec fn is_in_combination(combination: Combination, hop: Hop) -> Bool {
   hop.to.module == hop.from.module and combination.data.has(hop.from.data) and match hop.how {
     :made => combination.makes == hop.to.data
     :joined => hop.from.data != hop.to.data and combination.data.has(hop.to.data)
-    :sent | :sent_unlinked(_) | :sent_with => false
+    :sent | :sent_unlinked(_) | :sent_with | :sent_together(_) => false
   }
 }
 
-// Lists the hops that the developers described from one place.
+// Lists the hops that move data on from one place.
+pub fn moves_from(app: App, from: Place) -> List<Hop> {
+  claim every hop: Hop {
+    result.has(hop) == (hop.from == from and is_described(app, hop) and moves_data(hop.how))
+  }
+
+  module = app.modules.get(from.module) else return []
+  module.sends.flat_map(send => send_moves(send, from))
+    + module.combines.flat_map(combination => combination_moves(combination, from))
+}
+
+// Lists the hops from one place that its own module describes. The rest are in its inbox.
 pub fn hops_from(app: App, from: Place) -> List<Hop> {
   claim every hop: Hop {
-    result.has(hop) == (hop.from == from and is_described(app, hop))
+    result.has(hop)
+      == (hop.from == from and is_described(app, hop) and hop.how is not :sent_together(_))
   }
 
   module = app.modules.get(from.module) else return []
@@ -59,17 +81,36 @@ pub fn hops_from(app: App, from: Place) -> List<Hop> {
     + module.combines.flat_map(combination => combination_hops(combination, from))
 }
 
-fn send_hops(send: Send, from: Place) -> List<Hop> {
+fn send_moves(send: Send, from: Place) -> List<Hop> {
   claim every hop: Hop {
-    result.has(hop) == (hop.from == from and is_in_send(send, hop))
+    result.has(hop) == (hop.from == from and is_in_send(send, hop) and moves_data(hop.how))
   }
 
   if not send.data.has(from.data) { return [] }
-  to = Place { module: send.to, data: from.data }
-  if send.unlinked_by is some(step) { return [Hop { from, to, how: :sent_unlinked(step) }] }
-  var hops = hops_to_others(from, send.to, send.data, :sent_with)
-  hops.push(Hop { from, to, how: :sent })
-  hops
+  how: How = if send.unlinked_by is some(step) { :sent_unlinked(step) } else { :sent }
+  [Hop { from, to: Place { module: send.to, data: from.data }, how }]
+}
+
+fn send_hops(send: Send, from: Place) -> List<Hop> {
+  claim every hop: Hop {
+    result.has(hop)
+      == (hop.from == from and is_in_send(send, hop) and hop.how is not :sent_together(_))
+  }
+
+  moves = send_moves(send, from)
+  if moves.is_empty() or send.unlinked_by is not none { return moves }
+  hops_to_others(from, send.to, send.data, :sent_with) + moves
+}
+
+fn combination_moves(combination: Combination, from: Place) -> List<Hop> {
+  claim every hop: Hop {
+    result.has(hop)
+      == (hop.from == from and is_in_combination(combination, hop) and moves_data(hop.how))
+  }
+
+  made = combination.makes else return []
+  if not combination.data.has(from.data) { return [] }
+  [Hop { from, to: Place { module: from.module, data: made }, how: :made }]
 }
 
 fn combination_hops(combination: Combination, from: Place) -> List<Hop> {
@@ -78,15 +119,11 @@ fn combination_hops(combination: Combination, from: Place) -> List<Hop> {
   }
 
   if not combination.data.has(from.data) { return [] }
-  var hops = hops_to_others(from, from.module, combination.data, :joined)
-  if combination.makes is some(made) {
-    hops.push(Hop { from, to: Place { module: from.module, data: made }, how: :made })
-  }
-
-  hops
+  hops_to_others(from, from.module, combination.data, :joined)
+    + combination_moves(combination, from)
 }
 
-fn hops_to_others(from: Place, module: Text, group: [Text], how: How) -> List<Hop> {
+pub fn hops_to_others(from: Place, module: Text, group: [Text], how: How) -> List<Hop> {
   claim every hop: Hop {
     result.has(hop)
       == (hop.from == from

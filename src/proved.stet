@@ -73,6 +73,13 @@ pub proof fn a_message_is_joined_at_its_receiver(
   require traced.is_linked(Place { module: send.to, data: other })
 
   claim traced.is_linked(Place { module: send.to, data })
+
+  links_survive_a_send(traced, module, send, data, other)
+  prove data == other or hops.is_described(traced.app, Hop {
+    from: Place { module: send.to, data: other },
+    to: Place { module: send.to, data },
+    how: :sent_together(module),
+  })
 }
 
 // If one part of a combination is linked, so are its other parts and what it makes.

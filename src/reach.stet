@@ -1,6 +1,7 @@
 // A breadth-first search along hops, which remembers how it got to each place.
 import ./app { App }
-import ./hops { Hop, Place, hops_from, is_described }
+import ./hops { Hop, Place, hops_from, is_described, moves_data, moves_from }
+import ./inboxes { Inboxes, is_in_an_inbox, joins_from }
 
 pub data Route { start: Place, hops: List<Hop> }
 
@@ -28,15 +29,39 @@ spec fn rank(arrivals: Map<Place, Hop?>, place: Place) -> Int { arrivals.positio
 
 pub fn Reach.has(self, place: Place) -> Bool { @arrivals.has(place) }
 
+// The hops that a search looks at. Data has far fewer moves than joins, so a search for it skips
+// those.
+pub type Trail = moves | moves_and_joins(Inboxes)
+
+pub spec fn Trail.has(self, app: App, hop: Hop) -> Bool {
+  match self {
+    :moves => is_described(app, hop) and moves_data(hop.how)
+    :moves_and_joins(inboxes) => if hop.how is :sent_together(_) {
+      is_in_an_inbox(inboxes, hop)
+    } else {
+      is_described(app, hop)
+    }
+  }
+}
+
+fn Trail.hops_from(self, app: App, from: Place) -> List<Hop> {
+  claim every hop: Hop { result.has(hop) == (hop.from == from and @has(app, hop)) }
+
+  match self {
+    :moves => moves_from(app, from)
+    :moves_and_joins(inboxes) => hops_from(app, from) + joins_from(inboxes, from)
+  }
+}
+
 // Finds every place that can be reached from `starts` by hops that are open, and no others.
-pub fn search(app: App, starts: [Place], is_open: pure fn(Hop) -> Bool) -> Reach {
+pub fn search(app: App, trail: Trail, starts: [Place], is_open: pure fn(Hop) -> Bool) -> Reach {
   claim every start in starts { result.has(start) }
   claim every hop: Hop {
-    if result.has(hop.from) and is_described(app, hop) and is_open(hop) { result.has(hop.to) }
+    if result.has(hop.from) and trail.has(app, hop) and is_open(hop) { result.has(hop.to) }
   }
 
   claim every place, arrival in result.arrivals {
-    if arrival is some(hop) { is_described(app, hop) and is_open(hop) } else { starts.has(place) }
+    if arrival is some(hop) { trail.has(app, hop) and is_open(hop) } else { starts.has(place) }
   }
 
   var arrivals = Map<Place, Hop?>()
@@ -48,14 +73,14 @@ pub fn search(app: App, starts: [Place], is_open: pure fn(Hop) -> Bool) -> Reach
     invariant every hop: Hop {
       if arrivals.has(hop.from)
           and rank(arrivals, hop.from) < done
-          and is_described(app, hop)
+          and trail.has(app, hop)
           and is_open(hop) {
         arrivals.has(hop.to)
       }
     }
 
     spec before = arrivals
-    next = hops_from(app, arrivals.key_at(done))
+    next = trail.hops_from(app, arrivals.key_at(done))
     for at, hop in next {
       invariant every place, _ in before { arrivals.position(place) == before.position(place) }
       invariant every place, _ in arrivals { before.has(place) or rank(arrivals, place) > done }

@@ -1,5 +1,4 @@
 import ./app { Module, Send }
-import ./hops { moves_data }
 
 fn at(module: Str) -> Place { Place { module, data: "d" } }
 
@@ -16,7 +15,7 @@ fn app_of(edges: [Str]) -> App {
 
 test "a route is a shortest one, even among cycles" {
   app = app_of(["ab", "ba", "bc", "cd", "db", "ad", "de", "fa"])
-  reach = search(app, [at("a")], hop => moves_data(hop.how))
+  reach = search(app, :moves, [at("a")], _ => true)
   expect reach.arrivals.keys().map(place => place.module) == ["a", "b", "d", "c", "e"]
   expect reach.route_to(at("e")).hops.map(hop => hop.to.module) == ["d", "e"]
   expect reach.route_to(at("a")) == Route { start: at("a"), hops: [] }
@@ -24,7 +23,7 @@ test "a route is a shortest one, even among cycles" {
 
 test "a search goes around a hop that isn't open" {
   app = app_of(["ab", "bz", "ac", "cd", "dz"])
-  reach = search(app, [at("a")], hop => hop.to.module != "b")
+  reach = search(app, :moves, [at("a")], hop => hop.to.module != "b")
   expect not reach.has(at("b"))
   expect reach.route_to(at("z")).hops.map(hop => hop.to.module) == ["c", "d", "z"]
 }

@@ -1,7 +1,8 @@
 // Follows data through a brand's enabled modules: first where it gets to, and then where it's
 // linked to a person.
 import ./app { App }
-import ./hops { Hop, Place, is_described, moves_data, passes_link }
+import ./hops { Hop, Place, is_described, passes_link }
+import ./inboxes { inboxes_of }
 import ./reach { Reach, Route, search }
 
 pub type Trace {
@@ -48,9 +49,10 @@ pub data Link { identifier: Route, spread: Route }
 pub fn trace(app: App, take enabled: Set<Text>) -> Trace {
   claim identical(result.app, app) and identical(result.enabled, old enabled)
 
-  held = search(app, collected(app, enabled), hop => can_move(enabled, hop))
+  held = search(app, :moves, collected(app, enabled), hop => can_move(enabled, hop))
   identifiers = held.arrivals.keys().filter(place => app.is_identifier(place.data))
-  linked = search(app, identifiers, hop => can_link(held, hop))
+  inboxes = inboxes_of(app, enabled)
+  linked = search(app, :moves_and_joins(inboxes), identifiers, hop => can_link(held, hop))
   Trace { app, enabled, held, linked }
 }
 
@@ -73,15 +75,16 @@ fn collected_by(app: App, name: Text) -> List<Place> {
 }
 
 fn can_move(enabled: Set<Text>, hop: Hop) -> Bool {
-  moves_data(hop.how) and enabled.has(hop.from.module) and enabled.has(hop.to.module)
+  enabled.has(hop.from.module) and enabled.has(hop.to.module)
 }
 
-// A link only passes to data that's really there. In a message, that means at the sender: the
+// A link only passes between data that's really there. In a message, that means at the sender: the
 // receiver may have got the same kind of data from someone else.
 fn can_link(held: Reach, hop: Hop) -> Bool {
   passes_link(hop.how)
     and held.has(hop.to)
-    and held.has(Place { module: hop.from.module, data: hop.to.data })
+    and held.has(Place { module: hop.source(), data: hop.from.data })
+    and held.has(Place { module: hop.source(), data: hop.to.data })
 }
 
 // Lists every place that holds data, those with the shortest paths first.
@@ -142,6 +145,7 @@ pub spec fn Trace.is_real_link(self, link: Link, end: Place) -> Bool {
       is_described(@app, hop)
         and hop.how is not :sent_unlinked(_)
         and @holds(hop.to)
-        and @holds(Place { module: hop.from.module, data: hop.to.data })
+        and @holds(Place { module: hop.source(), data: hop.from.data })
+        and @holds(Place { module: hop.source(), data: hop.to.data })
     }
 }

@@ -60,15 +60,30 @@ test "data that's made from linked data is linked, and an identifier can be made
   expect state(app, [], "shell", "ad_id") == "linked"
 }
 
-// This and the next test record what we do about open questions in NOTES.md.
-test "a link that arises at the receiver doesn't spread to the rest of a message" {
+test "a link that arises at the receiver spreads to the rest of a message, but not to its sender" {
   var app = samples.app()
   app.modules["shell"].sends.push(Send { data: ["taps", "crashes"], to: "backend" })
   app.modules["backend"].combines.push(Combination { data: ["account_id", "taps"] })
   expect state(app, ["accounts"], "backend", "taps") == "linked"
-  expect state(app, ["accounts"], "backend", "crashes") == "unlinked"
-  app.modules["backend"].combines.push(Combination { data: ["taps", "crashes"] })
   expect state(app, ["accounts"], "backend", "crashes") == "linked"
+  expect state(app, ["accounts"], "shell", "crashes") == "unlinked"
+  expect state(app, [], "backend", "crashes") == "unlinked"
+}
+
+test "a message is joined on the phone too, and the link names its sender" {
+  var app = samples.app()
+  app.modules["shell"].sends.push(Send { data: ["taps", "crashes"], to: "events" })
+  app.modules["events"].sends.push(Send { data: ["crashes"], to: "crash_desk" })
+  traced = trace(app, samples.brand(["accounts"]).enabled_modules(app))
+  link = traced.link_to(Place { module: "crash_desk", data: "crashes" }) else panic("it's linked")
+  expect link.spread.hops.map(hop => hop.how) == [:joined, :sent_together("shell"), :sent]
+}
+
+test "a message doesn't pass on the link of data that its sender lacks" {
+  var app = samples.app()
+  app.modules["shell"].sends.push(Send { data: ["orders", "crashes"], to: "backend" })
+  expect state(app, ["accounts", "shop"], "backend", "orders") == "linked"
+  expect state(app, ["accounts", "shop"], "backend", "crashes") == "unlinked"
 }
 
 test "making an identifier links its parts only if it's also in their group" {

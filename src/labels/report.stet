@@ -111,5 +111,6 @@ fn step(hop: Hop) -> Text {
     :sent_with => "{from.module} sends {from.data} with {to.data} to {to.module}"
     :made => "{from.module} makes {to.data} from {from.data}"
     :joined => "{from.module} joins {from.data} to {to.data}"
+    :sent_together(by) => "{from.module} joins {from.data} to {to.data}, sent together by {by}"
   }
 }
