@@ -1,6 +1,6 @@
 // These tests run the real main on a simulated machine.
 import json
-import privacy { Declaration, Module, Send }
+import privacy { Combination, Declaration, Kind, Module, Send }
 import server/scenarios { CommandResult, run_command, write_file }
 import ../samples
 
@@ -376,6 +376,37 @@ test "a disabled module's message doesn't join what others send" with scenarios 
       "  Location for Functionality",
       "    it stays even with no features",
       "    to unlink it, remove accounts or finder",
+    ]
+  })
+}
+
+// What a command prints for the finder alone, if the backend makes a fingerprint from the position.
+fn printed_with_fingerprint(command: Str, kind: Kind) -> List<Text> {
+  var app = samples.session_app(), store = samples.session_store()
+  app.data["fingerprint"] = kind
+  app.modules["backend"].combines.push(Combination { data: ["position"], makes: "fingerprint" })
+  store.exempt_data.push("fingerprint")
+  run_on(command, app, store, samples.brand(["finder"])).stdout.lines()[1..].map(line => copy line)
+}
+
+test "what an identifier is made from is linked, and what plain data is made from isn't"
+    with scenarios {
+  with_examples(() => {
+    expect printed_with_fingerprint("label", :identifier) == [
+      "  Location",
+      "    Functionality, linked",
+      "      path: gps collects position; gps sends position to backend",
+      "      link: gps collects position; gps sends position to backend; backend makes fingerprint from position; backend joins fingerprint to position",
+    ]
+    expect printed_with_fingerprint("trace", :identifier) == [
+      "  session: held outside by backend; linked in backend",
+      "  position: held outside by backend; linked in backend",
+      "  fingerprint: held outside by backend; linked in backend",
+    ]
+    expect printed_with_fingerprint("trace", :plain) == [
+      "  session: held outside by backend; never linked",
+      "  position: held outside by backend; never linked",
+      "  fingerprint: held outside by backend; never linked",
     ]
   })
 }
