@@ -118,6 +118,7 @@ fn World.round(self, edit state: State) {
     for combination in module.combines {
       present = combination.data.filter(data => state.has((name, data)))
       is_linked = present.any(data => state[(name, data)])
+        or (combination.makes is some(made) and @app.data[made] is :identifier)
       for data in present {
         @give(edit state, name, data, is_linked)
         if combination.makes is some(made) { @give(edit state, name, made, is_linked) }

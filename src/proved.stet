@@ -105,3 +105,18 @@ pub proof fn links_survive_a_combination(
     data == other or hops.is_described(traced.app, Hop { from, to, how: :joined })
   }
 }
+
+// Each part that a module holds is linked there if it goes to make an identifier.
+pub proof fn an_identifier_links_its_parts(
+  traced: Trace,
+  module: Text,
+  combination: Combination,
+  made: Text,
+  part: Text,
+) {
+  require traced.app.modules.get(module) is some(combiner) and combiner.combines.has(combination)
+  require combination.makes == made and traced.app.data.get(made) is some(:identifier)
+  require combination.data.has(part) and traced.holds(Place { module, data: part })
+
+  claim traced.is_linked(Place { module, data: part })
+}
