@@ -9,9 +9,6 @@
    apply to all that it holds. A server that treats data differently is written as several services.
 4. **"Each data type and purpose once"** is read as once for each pair. If a pair arises both linked
    and unlinked, it's listed once, as linked.
-6. **Does making an identifier link what it's made from?** We assumed not, unless the identifier is
-   also in the group. So the parts of a fingerprint are "not linked", even at the service that makes
-   it. The alternative is to join them to it always.
 7. **Does data leave the phone when something that's made from it does?** We assumed not: new data
    is disclosed as its own type. If only interests are sent, the position behind them "stays on the
    phone", and if the store exempts interests, nothing is disclosed. The alternative is to disclose
@@ -26,8 +23,9 @@
 1. Every disclosure comes with a real path through enabled modules.
 2. Nothing that leaves the phone is left off the label, unless the store exempts it.
 3. Data joined to an identifier stays linked downstream, unless a declared step removes the link.
-   That includes data that arrives in one message with data that's linked at the receiver. Nothing
-   else is called linked, and every link has a real chain from an identifier.
+   That includes data that arrives in one message with data that's linked at the receiver, and data
+   that an identifier is made from. Nothing else is called linked, and every link has a real chain
+   from an identifier.
 4. Disabled modules contribute nothing.
 5. A label lists each data type and purpose once.
 6. A client's declarations pass only if they say exactly what the label says.
@@ -35,7 +33,8 @@
 
 ## Other rules
 - A send or a combination works on whichever of its data the module holds. One part is enough to
-  make new data, which is linked if any part is.
+  make new data, which is linked if any part is. If it's an identifier, the parts that the module
+  holds are joined to it there. Plain data that's made passes no link back to its parts.
 - Order within a module doesn't count: data that's linked there is linked in all that it sends,
   apart from sends with `unlinked_by`. Links don't travel upstream.
 - A message is joined at its receiver, on the phone or outside, unless it has `unlinked_by`. It has

@@ -37,7 +37,7 @@ and `features`, which each list the modules that they turn on. A module has:
 | `always_on` | true if every brand has it |
 | `purposes` | what a service uses all of its data for |
 | `collects` | the data that a module on the phone gathers |
-| `combines` | groups of `data` that it joins. A group's `makes` names new data that's made from it |
+| `combines` | groups of `data` that it joins. A group's `makes` names new data that's made from it. If that's an identifier, it's joined to its parts |
 | `sends` | messages, each with its `data` and the module that it goes `to`. A message is joined at its receiver: if any of its data is linked there, all of it is. `unlinked_by` names a step that removes the link, and such a message joins nothing |
 
 A description can't say whether a shared value, such as a timestamp, really ties two messages
@@ -75,10 +75,9 @@ These hold of what `Labeler` returns, for every app, store and brand:
   only described steps through enabled modules, and ends at a service where the store asks for that
   disclosure. Every such path has its disclosure on the label. Disabled modules hold no data.
 - **Links.** Identifiers are linked, and a link survives every combination, and every send that has
-  no `unlinked_by`. If any of such a message is linked at its receiver, all of it is. A disclosure is
-  linked exactly when its data is linked in a service that calls for it, and then it has a real chain
-  of steps from an identifier. "Linked" doesn't include the parts that an identifier is made from
-  (question 6 in [NOTES.md](NOTES.md)).
+  no `unlinked_by`. If any of such a message is linked at its receiver, all of it is. The parts of an
+  identifier are linked where it's made. A disclosure is linked exactly when its data is linked in a
+  service that calls for it, and then it has a real chain of steps from an identifier.
 - **`check`.** A brand passes exactly when what it declared to this store has each line of its label
   once, with the right link, and nothing else. Otherwise the findings are exactly the differences
   and the repeats, each listed once.

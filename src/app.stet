@@ -22,7 +22,8 @@ pub data Module {
 
 pub type Location = phone | outside
 
-// Joins whichever of this data the module holds, and may make new data from it.
+// Joins whichever of this data the module holds, and may make new data from it. If that's an
+// identifier, it's joined to its parts.
 pub data Combination { data: List<Text>, makes: Text? = none }
 
 // One message, with whichever of this data the module holds. If any of it is linked at the sender

@@ -33,7 +33,7 @@ pub fn Hop.source(self) -> Str {
 pub spec fn is_described(app: App, hop: Hop) -> Bool {
   app.modules.get(hop.source()) is some(module)
     and ((any send in module.sends { is_in_send(send, hop) })
-      or (any combination in module.combines { is_in_combination(combination, hop) }))
+      or (any combination in module.combines { is_in_combination(app, combination, hop) }))
 }
 
 pub spec fn is_in_send(send: Send, hop: Hop) -> Bool {
@@ -50,12 +50,23 @@ pub spec fn is_in_send(send: Send, hop: Hop) -> Bool {
   }
 }
 
-spec fn is_in_combination(combination: Combination, hop: Hop) -> Bool {
-  hop.to.module == hop.from.module and combination.data.has(hop.from.data) and match hop.how {
-    :made => combination.makes == hop.to.data
-    :joined => hop.from.data != hop.to.data and combination.data.has(hop.to.data)
+spec fn is_in_combination(app: App, combination: Combination, hop: Hop) -> Bool {
+  is_made_identifier =
+    combination.makes == hop.from.data and app.data.get(hop.from.data) is some(:identifier)
+  hop.to.module == hop.from.module and match hop.how {
+    :made => is_making(combination, hop)
+    :joined => (combination.data.has(hop.from.data) or is_made_identifier)
+      and hop.from.data != hop.to.data
+      and combination.data.has(hop.to.data)
     :sent | :sent_unlinked(_) | :sent_with | :sent_together(_) => false
   }
+}
+
+spec fn is_making(combination: Combination, hop: Hop) -> Bool {
+  hop.how is :made
+    and hop.to.module == hop.from.module
+    and combination.data.has(hop.from.data)
+    and combination.makes == hop.to.data
 }
 
 // Lists the hops that move data on from one place.
@@ -78,7 +89,7 @@ pub fn hops_from(app: App, from: Place) -> List<Hop> {
 
   module = app.modules.get(from.module) else return []
   module.sends.flat_map(send => send_hops(send, from))
-    + module.combines.flat_map(combination => combination_hops(combination, from))
+    + module.combines.flat_map(combination => combination_hops(app, combination, from))
 }
 
 fn send_moves(send: Send, from: Place) -> List<Hop> {
@@ -104,8 +115,7 @@ fn send_hops(send: Send, from: Place) -> List<Hop> {
 
 fn combination_moves(combination: Combination, from: Place) -> List<Hop> {
   claim every hop: Hop {
-    result.has(hop)
-      == (hop.from == from and is_in_combination(combination, hop) and moves_data(hop.how))
+    result.has(hop) == (hop.from == from and is_making(combination, hop))
   }
 
   made = combination.makes else return []
@@ -113,12 +123,13 @@ fn combination_moves(combination: Combination, from: Place) -> List<Hop> {
   [Hop { from, to: Place { module: from.module, data: made }, how: :made }]
 }
 
-fn combination_hops(combination: Combination, from: Place) -> List<Hop> {
+fn combination_hops(app: App, combination: Combination, from: Place) -> List<Hop> {
   claim every hop: Hop {
-    result.has(hop) == (hop.from == from and is_in_combination(combination, hop))
+    result.has(hop) == (hop.from == from and is_in_combination(app, combination, hop))
   }
 
-  if not combination.data.has(from.data) { return [] }
+  is_made_identifier = combination.makes == from.data and app.is_identifier(from.data)
+  if not combination.data.has(from.data) and not is_made_identifier { return [] }
   hops_to_others(from, from.module, combination.data, :joined)
     + combination_moves(combination, from)
 }

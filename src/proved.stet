@@ -119,4 +119,9 @@ pub proof fn an_identifier_links_its_parts(
   require combination.data.has(part) and traced.holds(Place { module, data: part })
 
   claim traced.is_linked(Place { module, data: part })
+
+  from = Place { module, data: made }
+  to = Place { module, data: part }
+  prove hops.is_described(traced.app, Hop { from: to, to: from, how: :made })
+  prove made == part or hops.is_described(traced.app, Hop { from, to, how: :joined })
 }

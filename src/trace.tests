@@ -86,13 +86,21 @@ test "a message doesn't pass on the link of data that its sender lacks" {
   expect state(app, ["accounts", "shop"], "backend", "crashes") == "unlinked"
 }
 
-test "making an identifier links its parts only if it's also in their group" {
+test "making an identifier links its parts, whether or not it's also in their group" {
   var app = samples.app()
   app.modules["crash_desk"].combines.push(Combination { data: ["crashes"], makes: "ad_id" })
   expect state(app, [], "crash_desk", "ad_id") == "linked"
-  expect state(app, [], "crash_desk", "crashes") == "unlinked"
+  expect state(app, [], "crash_desk", "crashes") == "linked"
+  expect state(app, [], "shell", "crashes") == "unlinked"
   app.modules["crash_desk"].combines[0].data.push("ad_id")
   expect state(app, [], "crash_desk", "crashes") == "linked"
+}
+
+test "plain data that's made, and is linked some other way, doesn't link its parts" {
+  var app = samples.app()
+  app.modules["banners"].combines.push(Combination { data: ["ad_id", "interests"] })
+  expect state(app, ["ads", "shop"], "banners", "interests") == "linked"
+  expect state(app, ["ads", "shop"], "banners", "orders") == "unlinked"
 }
 
 test "a link is explained from where its identifier was collected" {
