@@ -48,7 +48,8 @@ fn random_module(edit rng: random.Rng, name: Text) -> Module {
   module
 }
 
-pub fn random_world(seed: u64) -> World {
+// This nearly always has slips.
+fn draft_world(seed: u64) -> World {
   var rng = random.new(seed)
   var app = App { data: Map.of(plain_data, name => (name, Kind.plain)), modules: Map() }
   app.data["id"] = :identifier
@@ -73,10 +74,33 @@ pub fn random_world(seed: u64) -> World {
   World { app, store, brand }
 }
 
+// Takes out the names that have no effect, which changes no label.
+fn World.without_slips(self) -> World {
+  var world = copy self
+  held = @state_with_everything_on()
+  for name, _ in @app.modules {
+    edit module = world.app.modules[name]
+    for edit send in module.sends { send.data.retain(data => held.has((name, data))) }
+    for edit combination in module.combines {
+      combination.data.retain(data => held.has((name, data)))
+    }
+  }
+
+  used = services.flat_map(name => @app.modules[name].purposes)
+  for term, _ in @store.purposes {
+    world.store.purposes[term].retain(purpose => used.has(purpose))
+  }
+
+  world.store.exempt_purposes.retain(purpose => used.has(purpose))
+  world
+}
+
+pub fn random_world(seed: u64) -> World { draft_world(seed).without_slips() }
+
 // A world in which "a" is mostly made from "b", and "b" from "c", and in which features share their
 // modules. `random_world` seldom has both, and it takes both to test a joint drop of made data.
 pub fn layered_world(seed: u64) -> World {
-  var world = random_world(seed), rng = random.new(~seed)
+  var world = draft_world(seed), rng = random.new(~seed)
   for name in phone_modules + services {
     edit module = world.app.modules[name]
     module.collects.retain(data => data != "a" and data != "b")
@@ -90,7 +114,7 @@ pub fn layered_world(seed: u64) -> World {
   }
 
   for name in phone_modules { world.app.features[one_of(edit rng, features)].push(name) }
-  world
+  world.without_slips()
 }
 
 // One world of each kind.
@@ -144,6 +168,10 @@ pub fn World.state(self) -> State {
   }
 
   state
+}
+
+fn World.state_with_everything_on(self) -> State {
+  World { ..self, brand: Brand { name: "All", features, services } }.state()
 }
 
 // Says whether each topic on the label is linked.

@@ -25,6 +25,20 @@ def run(exit_code, *args):
     return done.stdout
 
 
+def remove_slips(modules):
+    """Takes out of each send and combination the data that never gets to its module."""
+    held = set()
+    places = [(name, data) for name, module in modules.items() for data in module.get("collects", [])]
+    while places:
+        name, data = places.pop()
+        if (name, data) not in held:
+            held.add((name, data))
+            places += [(send["to"], data) for send in modules[name].get("sends", []) if data in send["data"]]
+    for name, module in modules.items():
+        for step in module.get("sends", []) + module.get("combines", []):
+            step["data"] = [data for data in step["data"] if (name, data) in held]
+
+
 def large_app(rng):
     """Each feature has five modules, which send to each other, to a hub and to services."""
     plain = [f"data{i}" for i in range(KINDS)]
@@ -48,6 +62,7 @@ def large_app(rng):
                 "sends": [{"data": rng.sample(held, 3), "to": to} for to in targets],
             }
 
+    remove_slips(modules)
     data = {name: "plain" for name in plain} | {name: "identifier" for name in identifiers}
     store = {
         "name": "Store",

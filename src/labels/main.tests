@@ -68,6 +68,7 @@ test "a type with two purposes has one heading" with scenarios {
 test "an empty label says so, and a name can't forge a line" with scenarios {
   with_examples(() => {
     write_file("app", `{"data": {}, "modules": {}}`)
+    write_file("store", `{"name": "App Store", "data_types": {}, "purposes": {}}`)
     write_file("odd", `{"name": "A\nB", "features": [], "services": []}`)
     expect run_command("label app store odd")
       == CommandResult { stdout: "A\u{fffd}B (App Store)\n  Nothing to disclose.\n" }
@@ -234,7 +235,7 @@ test "drops offers every feature that's enough by itself" with scenarios {
     // Taps are now linked only if the account's id gets to them through the basket.
     relayed = samples.app_json
       .replace(`["account_id"], "to": "events"`, `["account_id"], "to": "basket"`)
-      .replace(`["orders"], "to": "events"`, `["account_id"], "to": "events"`)
+      .replace(`["orders"], "to": "events"`, `["account_id", "orders"], "to": "events"`)
     write_file("app", relayed)
     write_file(
       "x",
@@ -264,6 +265,7 @@ test "trace names every service, even one that gets the data from another" with 
 test "drops and trace say so when there's nothing" with scenarios {
   with_examples(() => {
     write_file("app", `{"data": {}, "modules": {}}`)
+    write_file("store", `{"name": "App Store", "data_types": {}, "purposes": {}}`)
     write_file("x", `{"name": "X", "features": [], "services": []}`)
     expect run_command("drops app store x")
       == CommandResult { stdout: "X (App Store)\n  Nothing to disclose.\n" }
