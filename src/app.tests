@@ -70,3 +70,18 @@ test "a second module of the same name doesn't replace the first" {
     samples.app_json.replace(`"scanner": {`, `"gps": {`)
   ) fails json.Error { .. }
 }
+
+test "a module can't vouch for its own data, and nor can a circle of them" {
+  expect refusal(`["orders", "position"]`, `["interests"]`)
+    == "module 'banners' combines 'interests', which it can never hold"
+  var app = samples.app()
+  app.modules["maps"].sends.push(Send { data: ["taps"], to: "backend" })
+  app.modules["backend"].sends.push(Send { data: ["taps"], to: "maps" })
+  expect app.validate() fails Invalid {
+    message: "module 'backend' sends 'taps', which it can never hold",
+  }
+
+  // Data is held even if it's unlinked, and comes by a service that only some brands have.
+  app.modules["metrics"].sends.push(Send { data: ["taps"], to: "maps", unlinked_by: "totals" })
+  app.validate()
+}

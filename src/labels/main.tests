@@ -412,3 +412,29 @@ test "what an identifier is made from is linked, and what plain data is made fro
     ]
   })
 }
+
+fn expect_refusal(app: App, store: Store, message: Str) {
+  for command in ["label", "check", "drops", "trace"] {
+    expect run_on(command, app, store, samples.brand(["accounts"])) == refused(message)
+  }
+}
+
+test "data that a module can never hold is refused, even if the brand lacks the module"
+    with scenarios {
+  with_examples(() => {
+    var app = samples.session_app()
+    app.modules["gps"].collects = ["session"]
+    expect_refusal(
+      app,
+      samples.session_store(),
+      "app: module 'gps' sends 'position', which it can never hold",
+    )
+    app = samples.session_app()
+    app.modules["gps"].combines.push(Combination { data: ["account_id", "position"] })
+    expect_refusal(
+      app,
+      samples.session_store(),
+      "app: module 'gps' combines 'account_id', which it can never hold",
+    )
+  })
+}
