@@ -1,5 +1,7 @@
 // The developers' description of the app: its data, its modules and its features.
 import json { Json }
+import ./edition { Edition }
+import ./hops { Place }
 
 pub data App {
   data: Map<Text, Kind>,
@@ -51,7 +53,21 @@ pub fn App.is_service(self, name: Str) -> Bool {
   @modules.get(name) is some(module) and module.runs is :outside
 }
 
-pub spec fn App.is_valid(self) -> Bool {
+pub spec fn App.is_valid(self) -> Bool { @is_well_formed() and @is_supplied() }
+
+// With every feature and service on, each module holds all that it sends or combines.
+spec fn App.is_supplied(self) -> Bool {
+  every name, module in @modules {
+    (every send in module.sends { @supplies(name, send.data) })
+      and every combination in module.combines { @supplies(name, combination.data) }
+  }
+}
+
+spec fn App.supplies(self, module: Text, names: [Text]) -> Bool {
+  every data in names { Edition.whole(self).holds(Place { module, data }) }
+}
+
+spec fn App.is_well_formed(self) -> Bool {
   (every _, names in @features {
     every name in names { @runs_on_phone(name) }
   })

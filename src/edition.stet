@@ -15,6 +15,16 @@ pub spec fn Edition.of(app: App, brand: Brand) -> Edition {
   Edition { app, features: brand.features, services: brand.services }
 }
 
+// The app with every feature and service on.
+pub spec fn Edition.whole(app: App) -> Edition {
+  Edition {
+    app,
+    features: app.features.keys(),
+    services: app.modules.keys()
+      .filter(name => app.modules.get(name) is some(module) and module.runs is :outside),
+  }
+}
+
 pub spec fn Edition.without(self, removed: [Text]) -> Edition {
   Edition { ..self, features: @features.filter(feature => not removed.has(feature)) }
 }

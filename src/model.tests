@@ -117,6 +117,22 @@ pub fn layered_world(seed: u64) -> World {
   world.without_slips()
 }
 
+// A world with one edit to its app, which may or may not make a slip.
+pub fn world_with_edited_app(seed: u64) -> World {
+  var rng = random.new(seed +% 1)
+  var world = if rng.below(2) == 0 { random_world(seed) } else { layered_world(seed) }
+  data = one_of(edit rng, plain_data)
+  edit module = world.app.modules[one_of(edit rng, phone_modules + services)]
+  match rng.below(4) {
+    0 => module.collects.clear()
+    1 => module.sends.clear()
+    2 => module.sends[rng.below(module.sends.size)].data.push(data)
+    else => module.combines.push(Combination { data: [data] })
+  }
+
+  world
+}
+
 // One world of each kind.
 pub fn worlds(seed: u64) -> List<World> { [random_world(seed), layered_world(seed)] }
 
@@ -172,6 +188,19 @@ pub fn World.state(self) -> State {
 
 fn World.state_with_everything_on(self) -> State {
   World { ..self, brand: Brand { name: "All", features, services } }.state()
+}
+
+// Lists each module and the data that it sends or combines, but that no brand would give it.
+pub fn World.app_slips(self) -> List<(Text, Text)> {
+  held = @state_with_everything_on()
+  var slips = List<(Text, Text)>()
+  for name, module in @app.modules {
+    listed = module.sends.flat_map(send => send.data)
+      + module.combines.flat_map(combination => combination.data)
+    slips.append(listed.filter(data => not held.has((name, data))).map(data => (name, data)))
+  }
+
+  slips
 }
 
 // Says whether each topic on the label is linked.
