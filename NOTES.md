@@ -13,11 +13,9 @@
    is disclosed as its own type. If only interests are sent, the position behind them "stays on the
    phone", and if the store exempts interests, nothing is disclosed. The alternative is to disclose
    the parts too.
-8. **Should a description be refused for naming something that has no effect?** We accept a send of
-   data that its module can never hold, a store that names data or purposes that the app lacks, and
-   declarations under any store's name, so that files can be shared or written ahead. So a forgotten
-   `collects` silently shortens a label, and so does a store's misspelling of a name that it also
-   lists correctly elsewhere. Refusing them would catch those slips.
+8. **Should a store be refused for naming something that has no effect?** We accept one that names
+   data or purposes that the app lacks. So its misspelling of a name that it also lists correctly
+   elsewhere silently shortens a label.
 
 ## Rules that must always hold
 1. Every disclosure comes with a real path through enabled modules.
@@ -30,6 +28,8 @@
 5. A label lists each data type and purpose once.
 6. A client's declarations pass only if they say exactly what the label says.
 7. If we say that removing a feature drops a disclosure, it does, and no such feature is left out.
+8. No app gets an answer if a send or a combination lists data that its module wouldn't hold even
+   with every feature and service on. Data that only some brands supply is fine.
 
 ## Other rules
 - A send or a combination works on whichever of its data the module holds. One part is enough to

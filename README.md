@@ -40,6 +40,10 @@ and `features`, which each list the modules that they turn on. A module has:
 | `combines` | groups of `data` that it joins. A group's `makes` names new data that's made from it. If that's an identifier, it's joined to its parts |
 | `sends` | messages, each with its `data` and the module that it goes `to`. A message is joined at its receiver: if any of its data is linked there, all of it is. `unlinked_by` names a step that removes the link, and such a message joins nothing |
 
+An app is refused if a send or a combination lists data that its module wouldn't hold even with every
+feature and service on, which usually means that a `collects` or a send was forgotten. Data that only
+some brands supply is fine.
+
 A description can't say whether a shared value, such as a timestamp, really ties two messages
 together, so we take it that it does. If one message has an account with a `timestamp`, and another
 to the same receiver has a `timestamp` with a position, the position is linked. Where it doesn't tie

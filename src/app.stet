@@ -2,6 +2,8 @@
 import json { Json }
 import ./edition { Edition }
 import ./hops { Place }
+import ./reach { Reach, Route }
+import ./trace { holdings, is_real_path }
 
 pub data App {
   data: Map<Text, Kind>,
@@ -111,6 +113,44 @@ spec fn App.knows_all(self, names: [Text]) -> Bool {
 // Refuses a description in which a slip, such as a misspelled name, could hide a disclosure.
 pub fn App.validate(self) fails Invalid {
   claim succeeds == @is_valid()
+
+  @validate_form()
+  @validate_supply()
+}
+
+fn App.validate_supply(self) fails Invalid {
+  proved require @is_well_formed()
+
+  claim succeeds == @is_supplied()
+
+  everything = Set.of(@modules.keys())
+  held = holdings(self, everything)
+  spec whole = Edition.whole(self)
+  prove every name: Text { everything.has(name) == whole.is_on(name) }
+  prove every place: Place { held.has(place) == whole.holds(place) } by {
+    prove every path: Route {
+      is_real_path(self, everything, path, place) == whole.has_path(path, place)
+    }
+  }
+
+  for name, module in @modules {
+    for combination in module.combines { validate_held(held, name, "combines", combination.data) }
+    for send in module.sends { validate_held(held, name, "sends", send.data) }
+  }
+}
+
+fn validate_held(held: Reach, module: Text, verb: Str, names: [Text]) {
+  claim succeeds == every data in names { held.has(Place { module, data }) }
+
+  for data in names {
+    if not held.has(Place { module, data }) {
+      fail invalid("module '{module}' {verb} '{data}', which it can never hold")
+    }
+  }
+}
+
+fn App.validate_form(self) fails Invalid {
+  claim succeeds == @is_well_formed()
 
   var in_features = Set<Text>()
   for feature, names in @features {

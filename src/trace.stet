@@ -49,11 +49,30 @@ pub data Link { identifier: Route, spread: Route }
 pub fn trace(app: App, take enabled: Set<Text>) -> Trace {
   claim identical(result.app, app) and identical(result.enabled, old enabled)
 
-  held = search(app, :moves, collected(app, enabled), hop => can_move(enabled, hop))
+  held = holdings(app, enabled)
   identifiers = held.arrivals.keys().filter(place => app.is_identifier(place.data))
   inboxes = inboxes_of(app, enabled)
   linked = search(app, :moves_and_joins(inboxes), identifiers, hop => can_link(held, hop))
   Trace { app, enabled, held, linked }
+}
+
+// Finds where data gets to, without looking for links.
+pub fn holdings(app: App, enabled: Set<Text>) -> Reach {
+  claim every place: Place {
+    result.has(place) == any path: Route { is_real_path(app, enabled, path, place) }
+  } by {
+    if result.has(place) {
+      prove is_real_path(app, enabled, result.route_to(place), place)
+    }
+
+    prove every path: Route {
+      if is_real_path(app, enabled, path, place) { result.has(place) }
+    } by {
+      prove every count in 0..=path.hops.size { result.has(path.place_after(count)) }
+    }
+  }
+
+  search(app, :moves, collected(app, enabled), hop => can_move(enabled, hop))
 }
 
 fn collected(app: App, enabled: Set<Text>) -> List<Place> {
