@@ -50,3 +50,9 @@ test "so does a purpose" {
   store.validate(samples.app())
   expect store.topics("metrics", "taps").is_empty()
 }
+
+test "a misspelled name is given as the reason, and not the right one that's then missing" {
+  var store = samples.store()
+  store.data_types["Precise Location"] = ["postion"]
+  expect store.validate(samples.app()) fails Invalid { message: "data 'postion' isn't in the app" }
+}

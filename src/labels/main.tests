@@ -438,3 +438,23 @@ test "data that a module can never hold is refused, even if the brand lacks the 
     )
   })
 }
+
+test "a store can't name what the app lacks, though a type may cover nothing" with scenarios {
+  with_examples(() => {
+    app = samples.session_app()
+    var store = samples.session_store()
+    store.data_types["Precise Location"] = ["postion"]
+    expect_refusal(app, store, "store: data 'postion' isn't in the app")
+    store = Store { ..samples.session_store(), exempt_purposes: ["rnu"] }
+    expect_refusal(app, store, "store: purpose 'rnu' isn't one that any service has")
+
+    store = samples.session_store()
+    store.data_types["Health"] = []
+    store.purposes["Research"] = []
+    brand = samples.brand(["accounts", "finder"])
+    for command in ["label", "check", "drops", "trace"] {
+      expect run_on(command, app, store, brand)
+        == run_on(command, app, samples.session_store(), brand)
+    }
+  })
+}
