@@ -48,3 +48,44 @@ test "the edited apps often have a slip, and often don't" {
   worlds = List.filled_by(200, seed => model.world_with_edited_app(u64(seed)))
   expect 50 <= worlds.count(world => world.app_slips().is_empty()) <= 150
 }
+
+test "a store is refused just if it names what the app lacks, in any of its lists" (
+  seed: u64,
+  is_exempt: Bool,
+) {
+  world = model.random_world(seed)
+  expect refusal(world) is none
+  purposes = world.app.modules.values().flat_map(module => module.purposes)
+
+  // A name of the other kind is no better than an unknown one. Names that the app has are only
+  // added as covered, since they can't be exempt too.
+  names: List<Text> = ["a", "p", "q", "x"]
+  for name in names {
+    var with_data = copy world, with_purpose = copy world
+    if is_exempt and not world.app.data.has(name) {
+      with_data.store.exempt_data.push(name)
+    } else {
+      with_data.store.data_types["AB"].push(name)
+    }
+
+    if is_exempt and not purposes.has(name) {
+      with_purpose.store.exempt_purposes.push(name)
+    } else {
+      with_purpose.store.purposes["PQ"].push(name)
+    }
+
+    expect refusal(with_data)
+      == if world.app.data.has(name) {
+        none
+      } else {
+        "in the store, data '{name}' isn't in the app"
+      }
+
+    expect refusal(with_purpose)
+      == if purposes.has(name) {
+        none
+      } else {
+        "in the store, purpose '{name}' isn't one that any service has"
+      }
+  }
+}

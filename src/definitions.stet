@@ -17,11 +17,26 @@ pub Store is Json
 pub data Topic { data_type: Text, purpose: Text }
 
 // Everything has to be either covered or exempt, so that nothing is left off a label by oversight.
+// And the store can name only what the app has, since a misspelled name would lose its line.
 pub spec fn Store.is_valid(self, app: App) -> Bool {
   (every data, _ in app.data { is_accounted_for(data, @data_types, @exempt_data) })
     and every _, module in app.modules {
       every purpose in module.purposes { is_accounted_for(purpose, @purposes, @exempt_purposes) }
     }
+    and (every data: Text {
+      if is_named(data, @data_types, @exempt_data) { app.data.has(data) }
+    })
+    and every purpose: Text {
+      if is_named(purpose, @purposes, @exempt_purposes) { is_a_services_purpose(app, purpose) }
+    }
+}
+
+spec fn is_named(name: Text, terms: Map<Text, List<Text>>, exempt: [Text]) -> Bool {
+  exempt.has(name) or any _, names in terms { names.has(name) }
+}
+
+spec fn is_a_services_purpose(app: App, purpose: Text) -> Bool {
+  any _, module in app.modules { module.runs is :outside and module.purposes.has(purpose) }
 }
 
 spec fn is_accounted_for(name: Text, terms: Map<Text, List<Text>>, exempt: [Text]) -> Bool {
