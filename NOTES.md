@@ -13,9 +13,6 @@
    is disclosed as its own type. If only interests are sent, the position behind them "stays on the
    phone", and if the store exempts interests, nothing is disclosed. The alternative is to disclose
    the parts too.
-8. **Should a store be refused for naming something that has no effect?** We accept one that names
-   data or purposes that the app lacks. So its misspelling of a name that it also lists correctly
-   elsewhere silently shortens a label.
 
 ## Rules that must always hold
 1. Every disclosure comes with a real path through enabled modules.
@@ -30,6 +27,8 @@
 7. If we say that removing a feature drops a disclosure, it does, and no such feature is left out.
 8. No app gets an answer if a send or a combination lists data that its module wouldn't hold even
    with every feature and service on. Data that only some brands supply is fine.
+9. No store gets an answer if it covers or exempts data that the app lacks, or a purpose that none of
+   the app's services has. A type or a purpose with an empty list is fine.
 
 ## Other rules
 - A send or a combination works on whichever of its data the module holds. One part is enough to
@@ -43,13 +42,14 @@
 - A message with an identifier in it can't be `unlinked_by` anything, not even hashing.
 - Services may combine data and send it on, to each other or to the phone. They can't collect.
 - A module stays on while any of the brand's features has it. Features don't turn on services.
-- These slips could hide a disclosure, and are refused: unknown fields, unknown names (but see
-  question 8), a phone module that nothing turns on, a service with no purpose, and data or a purpose
-  that the store doesn't either cover or exempt. One bad file stops the whole command.
+- These slips could hide a disclosure, and are refused: unknown fields, unknown names, a phone
+  module that nothing turns on, a service with no purpose, and data or a purpose that the store
+  doesn't either cover or exempt. One bad file stops the whole command, and one slip is named.
 - A field that's given twice is refused, and so is a send to its own module or a blank `unlinked_by`.
   A module's `runs`, a brand's `features` and `services`, and a declaration's `linked` have no default.
-- A brand with no declarations under the store's name has declared nothing. A declaration in words
-  that the store doesn't have is needless. Names have to match exactly.
+- A brand with no declarations under the store's name has declared nothing. Declarations under
+  another store's name are accepted, and ignored. A declaration in words that the store doesn't have
+  is needless. Names have to match exactly.
 - Where no one feature drops a disclosure, `drops` names one set that does, from which no feature
   can be spared. A smaller set may exist. For ending a link, it tries only single features.
 - A label is in the store's order, and each path is a shortest one to the service that it names.

@@ -51,7 +51,9 @@ them, give each use its own name, such as `login_time` and `fix_time`, or write 
 
 **The store** ([example](examples/store.json)) has a `name`, and lists the app's data under its
 `data_types` and the app's purposes under its `purposes`. What it doesn't ask about goes in
-`exempt_data` or `exempt_purposes`. The example is made up, and isn't any real store's rules.
+`exempt_data` or `exempt_purposes`. It's refused if it names data that the app lacks, or a purpose
+that none of the app's services has, so give a type that the app has no use for an empty list. The
+example is made up, and isn't any real store's rules.
 
 **A brand** ([example](examples/brands/pharmacy.json)) has a `name`, its `features`, its outside
 `services`, and what the client `declared`, under each store's name.
@@ -93,8 +95,9 @@ These hold of what `Labeler` returns, for every app, store and brand:
   exactly the modules where it's linked.
 - **Refusals.** An app, a store or a brand is refused exactly when it breaks one of the rules in its
   `is_valid`. So none gets an answer with an unknown module, feature, service or kind of data in the
-  app or the brand, an identifier anywhere in an unlinked message, or data or a purpose that the
-  store neither covers nor exempts.
+  app or the brand, an identifier anywhere in an unlinked message, a send or a combination of data
+  that its module can never hold, data or a purpose that the store neither covers nor exempts, or one
+  that the store names and the app lacks.
 
 A label is a map keyed by data type and purpose, so it can't list a pair twice.
 

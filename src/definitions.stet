@@ -46,12 +46,42 @@ spec fn is_accounted_for(name: Text, terms: Map<Text, List<Text>>, exempt: [Text
 pub fn Store.validate(self, app: App) fails Invalid {
   claim succeeds == @is_valid(app)
 
+  // These come first, so that a misspelled name is the reason, and not the gap that it leaves.
+  if named(@data_types, @exempt_data).first_where(data => not app.data.has(data)) is some(data) {
+    fail invalid("data '{data}' isn't in the app")
+  }
+
+  used = services_purposes(app)
+  if named(@purposes, @exempt_purposes).first_where(purpose => not used.has(purpose))
+      is some(purpose) {
+    fail invalid("purpose '{purpose}' isn't one that any service has")
+  }
+
   for data, _ in app.data { validate_cover("data", data, @data_types, @exempt_data) }
   for _, module in app.modules {
     for purpose in module.purposes {
       validate_cover("purpose", purpose, @purposes, @exempt_purposes)
     }
   }
+}
+
+fn named(terms: Map<Text, List<Text>>, exempt: [Text]) -> List<Text> {
+  claim every name: Text { result.has(name) == is_named(name, terms, exempt) }
+
+  var found = copy exempt
+  for _, names in terms { found.extend(names) }
+  found
+}
+
+fn services_purposes(app: App) -> Set<Text> {
+  claim every purpose: Text { result.has(purpose) == is_a_services_purpose(app, purpose) }
+
+  var found = Set<Text>()
+  for _, module in app.modules {
+    if module.runs is :outside { found.extend(module.purposes) }
+  }
+
+  found
 }
 
 fn validate_cover(kind: Str, name: Text, terms: Map<Text, List<Text>>, exempt: [Text]) {
