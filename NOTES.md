@@ -1,19 +1,5 @@
 # Notes
 
-## Open questions for the owner
-1. **Is data that's linked to a person, but never leaves the phone, on the label?** We assumed not.
-   A label has only what reaches an outside service, and says whether it's linked there.
-2. **Does sending data in one message with an identifier join them?** We assumed so, since the
-   receiver can read them side by side. Data that travels apart is written as separate sends.
-3. **Where do purposes come from?** We assumed that each outside service has purposes, and that they
-   apply to all that it holds. A server that treats data differently is written as several services.
-4. **"Each data type and purpose once"** is read as once for each pair. If a pair arises both linked
-   and unlinked, it's listed once, as linked.
-7. **Does data leave the phone when something that's made from it does?** We assumed not: new data
-   is disclosed as its own type. If only interests are sent, the position behind them "stays on the
-   phone", and if the store exempts interests, nothing is disclosed. The alternative is to disclose
-   the parts too.
-
 ## Rules that must always hold
 1. Every disclosure comes with a real path through enabled modules.
 2. Nothing that leaves the phone is left off the label, unless the store exempts it.
@@ -31,6 +17,16 @@
    the app's services has. A type or a purpose with an empty list is fine.
 
 ## Other rules
+- A label has only what reaches an outside service, and says whether it's linked there. Data that
+  never leaves the phone isn't on it, even if it's linked.
+- Each outside service has purposes, which apply to all that it holds. A server that treats data
+  differently is written as several services.
+- A label lists each pair of data type and purpose once. If a pair arises both linked and unlinked,
+  it's listed as linked.
+- New data is disclosed as its own type alone. If only interests are sent, the position behind them
+  "stays on the phone", and if the store exempts interests, nothing is disclosed.
+- Sending data in one message with an identifier joins them. Data that travels apart is written as
+  separate sends.
 - A send or a combination works on whichever of its data the module holds. One part is enough to
   make new data, which is linked if any part is. If it's an identifier, the parts that the module
   holds are joined to it there. Plain data that's made passes no link back to its parts.
