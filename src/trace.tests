@@ -111,6 +111,16 @@ test "a link is explained from where its identifier was collected" {
   expect (link.identifier.hops + link.spread.hops).map(hop => hop.how) == [:sent, :joined, :sent]
 }
 
+test "the random apps often have a link that comes by a join at a message's receiver" {
+  worlds = List.filled_by(200, seed => model.random_world(u64(seed)))
+  expect worlds.count(world => {
+    traced = trace(world.app, world.brand.enabled_modules(world.app))
+    traced.linked.arrivals.any(
+      (_, arrival) => arrival is some(hop) and hop.how is :sent_together(_)
+    )
+  }) >= 20
+}
+
 test "data is held and linked just where the model says, on the phone too" (seed: u64) {
   for world in model.worlds(seed) {
     traced = trace(world.app, world.brand.enabled_modules(world.app))

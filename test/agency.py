@@ -1,5 +1,5 @@
 #!/usr/bin/env python3
-"""Runs the built program, $PROGRAM, on forty brands of a large app, and on one very long chain."""
+"""Runs the built program, $PROGRAM, on forty brands of a large app, and on two very long chains."""
 import json
 import os
 import random
@@ -124,6 +124,31 @@ def long_chain():
     assert run(0, "drops", *files).endswith("to drop it, remove relay\n")
 
 
+def long_chain_of_joins():
+    """Each service gets a linked key from the last, and from the phone that key with the next."""
+    size = CHAIN // 10
+    keys = [f"key{i}" for i in range(size + 1)]
+    modules = {}
+    for i in range(size):
+        pair = keys[i : i + 2]
+        modules[f"m{i}"] = {"runs": "phone", "collects": pair, "sends": [{"data": pair, "to": f"s{i}"}]}
+    features = {"first": ["m0"], "rest": list(modules)[1:]}
+    for i in range(size):
+        onward = [{"data": [keys[i + 1]], "to": f"s{i + 1}"}] if i + 1 < size else []
+        modules[f"s{i}"] = {"runs": "outside", "always_on": True, "purposes": ["ads"], "sends": onward}
+    app = {"data": dict.fromkeys(keys, "plain") | {"key0": "identifier"}, "modules": modules, "features": features}
+    store = {"name": "S", "data_types": {"Last": keys[-1:]}, "purposes": {"Ads": ["ads"]}, "exempt_data": keys[:-1]}
+    brand = {"name": "B", "features": ["first", "rest"], "services": []}
+    files = [save("joins", app), save("store", store), save("brand", brand)]
+    label = run(0, "label", *files)
+    assert "Ads, linked" in label and label.count(", sent together by ") == size - 1
+    assert run(0, "drops", *files).endswith("to unlink it, remove first\n")
+
+    modules["m1"]["collects"] = ["key1"]
+    save("joins", app)
+    assert run(2, "label", *files) == ""
+
+
 def lost_output():
     """A label that couldn't be written mustn't pass for a whole one."""
     files = [
@@ -140,4 +165,5 @@ with tempfile.TemporaryDirectory() as scratch:
     os.chdir(scratch)
     forty_brands()
     long_chain()
+    long_chain_of_joins()
     lost_output()
