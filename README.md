@@ -81,9 +81,10 @@ These hold of what `Labeler` returns, for every app, store and brand:
   only described steps through enabled modules, and ends at a service where the store asks for that
   disclosure. Every such path has its disclosure on the label. Disabled modules hold no data.
 - **Links.** Identifiers are linked, and a link survives every combination, and every send that has
-  no `unlinked_by`. If any of such a message is linked at its receiver, all of it is. The parts of an
-  identifier are linked where it's made. A disclosure is linked exactly when its data is linked in a
-  service that calls for it, and then it has a real chain of steps from an identifier.
+  no `unlinked_by`. If any of such a message is linked at its receiver, all that its sender holds of it
+  is. The parts of an identifier are linked where it's made. A disclosure is linked exactly when its
+  data is linked in a service that calls for it, and then it has a real chain of steps from an
+  identifier.
 - **`check`.** A brand passes exactly when what it declared to this store has each line of its label
   once, with the right link, and nothing else. Otherwise the findings are exactly the differences
   and the repeats, each listed once.
@@ -109,13 +110,13 @@ A label is a map keyed by data type and purpose, so it can't list a pair twice.
   ought never to miss, such as of a topic's place in the store's order, are checked at run time.
 - They rest on definitions: of a step in [src/hops.stet](src/hops.stet), of what a store asks for in
   [src/definitions.stet](src/definitions.stet), and of paths and links in
-  [src/edition.stet](src/edition.stet). To test those, labels and advice are compared with a slow,
-  separate model on random apps.
+  [src/edition.stet](src/edition.stet). To test those, links, labels, advice and refused apps are
+  compared with a slow, separate model on random apps.
 
 ## What's only tested
 
 - Reading the files, and refusing fields that are unknown, missing or given twice.
-- All that's printed, and the exit codes.
+- All that's printed, the exit codes, and that a refusal's reason names a slip that's really there.
 - The order of labels, findings and advice, that a path is a shortest one and goes to the nearest
   service, and that a line of `drops` or `trace` repeats no name.
 - Speed. For forty brands of an app with 330 modules, `drops` takes about 2 seconds, and the other
@@ -123,4 +124,5 @@ A label is a map keyed by data type and purpose, so it can't list a pair twice.
   Time grows with the square of a message's size, and for `drops`, of the number of features. With
   60 features, and 80 kinds of data in a message to each of 30 services, `drops` takes 2 seconds a brand.
 
-Nothing can check that the description matches what the app really does.
+Nothing can check that the description matches what the app really does. A forgotten `collects` is
+caught only if nothing else could bring that data to the module, and the module sends or combines it.
