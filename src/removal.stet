@@ -206,9 +206,14 @@ fn joint_drop(app: App, store: Store, brand: Brand, topic: Topic) -> Drop {
 
     if not app.features[feature].any(name => app.modules.has(name)) { continue }
     proof keeping_more_discloses_more(edition, store, topic, kept, feature)
+    spec before = kept
     kept.push(feature)
     if outline_with(app, store, brand, kept).has(topic) {
       kept.truncate(kept.size - 1)
+
+      // The feature is the one that brought the topic back.
+      prove kept == before
+        and Edition { ..edition, features: kept + [feature] }.discloses(store, topic)
       removed.push(feature)
     }
   }
