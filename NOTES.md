@@ -9,12 +9,20 @@
    from an identifier.
 4. Disabled modules contribute nothing.
 5. A label lists each data type and purpose once.
-6. A client's declarations pass only if they say exactly what the label says.
+6. A client's declarations pass only if they say exactly what the label says. That includes sharing
+   and tracking, where the store asks.
 7. If we say that removing a feature drops a disclosure, it does, and no such feature is left out.
 8. No app gets an answer if a send or a combination lists data that its module wouldn't hold even
    with every feature and service on. Data that only some brands supply is fine.
 9. No store gets an answer if it covers or exempts data that the app lacks, or a purpose that none of
    the app's services has. A type or a purpose with an empty list is fine.
+10. Where the store asks, a disclosure is shared exactly when a third party calls for it, linked or
+    not. It's tracking exactly when its purpose is a tracking purpose, and its data is linked in a
+    third party that calls for it. Each mark has real evidence through enabled modules.
+11. If we say that removing a feature or a service stops sharing or tracking, it does, and no such
+    feature or service of the brand is left out.
+12. No store that asks about sharing or tracking gets an answer unless every service says
+    `third_party`. No phone module may say it, and a tracking purpose has to be one of the store's.
 
 ## Other rules
 - A label has only what reaches an outside service, and says whether it's linked there. Data that
@@ -50,3 +58,11 @@
   can be spared. A smaller set may exist. For ending a link, it tries only single features.
 - A label is in the store's order, and each path is a shortest one to the service that it names.
   That's the nearest service that calls for the disclosure, or if it's linked, the nearest where it is.
+  For sharing or tracking, it's the nearest third party that makes it so. The path to a service where
+  data is linked may have an unlinked step, if the link gets there another way.
+- A service that doesn't say `third_party` when the store asks is reported as a slip in the app's file,
+  since that's the one to mend. `"third_party": null` is the same as leaving it out.
+- A disclosure's findings come in this order: links, sharing, tracking, `repeated`. Each is listed
+  once, if any of its declarations is wrong in that way.
+- To stop sharing or tracking, `drops` tries only single removals. It names features and then services,
+  each once, in the brand's order. A service that's always on is never named, even if the brand lists it.
