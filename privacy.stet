@@ -22,6 +22,7 @@ pub type Location = app.Location
 pub type Combination = app.Combination
 pub type Send = app.Send
 pub type Store = definitions.Store
+pub type Mark = definitions.Mark
 pub type Brand = brand.Brand
 pub type Declaration = audit.Declaration
 pub type Invalid = app.Invalid
@@ -42,7 +43,7 @@ pub type Drop = removal.Drop
 pub type Fate = fate.Fate
 
 pub type Labeler { pub readonly app: App, pub readonly store: Store }
-  claim @app.is_valid() and @store.is_valid(@app)
+  claim @app.is_valid() and @store.is_valid(@app) and @store.is_answered_by(@app)
 
 pub type Refusal = bad_app(Invalid) | bad_store(Invalid)
 
@@ -56,13 +57,20 @@ pub Refusal is Shown {
 }
 
 pub fn Labeler.new(take app: App, take store: Store) -> Labeler fails Refusal {
-  claim succeeds == ((old app).is_valid() and (old store).is_valid(old app))
+  claim succeeds
+    == ((old app).is_valid()
+      and (old store).is_valid(old app)
+      and (old store).is_answered_by(old app))
   claim if succeeds {
     identical(result.app, old app) and identical(result.store, old store)
   }
 
   app.validate() catch e { fail Refusal.bad_app(e) }
   store.validate(app) catch e { fail Refusal.bad_store(e) }
+  if store.asks(:shared) or store.asks(:tracking) {
+    app.validate_parties() catch e { fail Refusal.bad_app(e) }
+  }
+
   Labeler { app, store }
 }
 

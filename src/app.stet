@@ -19,6 +19,7 @@ pub data Module {
   runs: Location,
   always_on: Bool = false,
   purposes: List<Text> = [],  // What an outside service uses all of its data for.
+  third_party: Bool? = none,  // Whether a service is another company, using the data for itself.
   collects: List<Text> = [],
   combines: List<Combination> = [],
   sends: List<Send> = [],
@@ -53,6 +54,10 @@ pub fn App.is_identifier(self, name: Str) -> Bool { @data.get(name) is some(:ide
 
 pub fn App.is_service(self, name: Str) -> Bool {
   @modules.get(name) is some(module) and module.runs is :outside
+}
+
+pub spec fn App.states_every_party(self) -> Bool {
+  every _, module in @modules { module.runs is :phone or module.third_party is not none }
 }
 
 pub spec fn App.is_valid(self) -> Bool { @is_well_formed() and @is_supplied() }
@@ -90,6 +95,7 @@ spec fn App.is_in_a_feature(self, name: Text) -> Bool {
 spec fn App.is_valid_module(self, name: Str, module: Module) -> Bool {
   module.purposes.is_empty() == (module.runs is :phone)
     and (module.collects.is_empty() or module.runs is :phone)
+    and (module.third_party is none or module.runs is :outside)
     and @knows_all(module.collects)
     and (every combination in module.combines {
       @knows_all(combination.data) and if combination.makes is some(made) { @data.has(made) }
@@ -116,6 +122,19 @@ pub fn App.validate(self) fails Invalid {
 
   @validate_form()
   @validate_supply()
+}
+
+// Only a store that asks about sharing or tracking needs this.
+pub fn App.validate_parties(self) fails Invalid {
+  claim succeeds == @states_every_party()
+
+  for name, module in @modules {
+    if module.runs is :outside and module.third_party is none {
+      fail invalid(
+        "service '{name}' has to say third_party, since the store asks about sharing or tracking"
+      )
+    }
+  }
 }
 
 fn App.validate_supply(self) fails Invalid {
@@ -190,8 +209,14 @@ fn App.validate_module(self, name: Str, module: Module) {
   claim succeeds == @is_valid_module(name, module)
 
   match module.runs {
-    :phone => if not module.purposes.is_empty() {
-      fail invalid("runs on the phone, so it can't have purposes")
+    :phone => {
+      if not module.purposes.is_empty() {
+        fail invalid("runs on the phone, so it can't have purposes")
+      }
+
+      if module.third_party is not none {
+        fail invalid("runs on the phone, so it can't say third_party")
+      }
     }
     :outside => {
       if module.purposes.is_empty() { fail invalid("runs outside, so it needs a purpose") }

@@ -9,12 +9,28 @@ pub data Store {
   purposes: Map<Text, List<Text>>,    // The app's purposes that each of the store's covers.
   exempt_data: List<Text> = [],
   exempt_purposes: List<Text> = [],
+  asks_sharing: Bool = false,
+  tracking_purposes: List<Text> = [],  // These are the store's own purposes, and not the app's.
 }
 
 pub Store is Json
 
 // One line of a label, in the store's words.
 pub data Topic { data_type: Text, purpose: Text }
+
+// What a store may ask of a disclosure, beyond whether it's linked.
+pub type Mark = shared | tracking
+
+pub fn Store.asks(self, mark: Mark) -> Bool {
+  match mark {
+    :shared => @asks_sharing
+    :tracking => not @tracking_purposes.is_empty()
+  }
+}
+
+pub spec fn Store.is_answered_by(self, app: App) -> Bool {
+  if @asks_sharing or @tracking_purposes.size > 0 { app.states_every_party() }
+}
 
 // Everything has to be either covered or exempt, so that nothing is left off a label by oversight.
 // And the store can name only what the app has, since a misspelled name would lose its line.
@@ -29,6 +45,7 @@ pub spec fn Store.is_valid(self, app: App) -> Bool {
     and every purpose: Text {
       if is_named(purpose, @purposes, @exempt_purposes) { is_a_services_purpose(app, purpose) }
     }
+    and every purpose in @tracking_purposes { @purposes.has(purpose) }
 }
 
 spec fn is_named(name: Text, terms: Map<Text, List<Text>>, exempt: [Text]) -> Bool {
@@ -55,6 +72,12 @@ pub fn Store.validate(self, app: App) fails Invalid {
   if named(@purposes, @exempt_purposes).first_where(purpose => not used.has(purpose))
       is some(purpose) {
     fail invalid("purpose '{purpose}' isn't one that any service has")
+  }
+
+  for purpose in @tracking_purposes {
+    if not @purposes.has(purpose) {
+      fail invalid("tracking purpose '{purpose}' isn't one of the store's purposes")
+    }
   }
 
   for data, _ in app.data { validate_cover("data", data, @data_types, @exempt_data) }

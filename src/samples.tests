@@ -9,6 +9,10 @@ pub const store_json: Str = embed "../examples/store.json"
 pub const bakery_json: Str = embed "../examples/brands/bakery.json"
 pub const pharmacy_json: Str = embed "../examples/brands/pharmacy.json"
 
+// The backend joins a position to an account, and sends it on to another company's ad network.
+const tracking_app_json: Str = embed "../examples/tracking/app.json"
+const tracking_store_json: Str = embed "../examples/tracking/store.json"
+
 // The backend gets an account with a session's number, and that number with a position.
 pub const session_app_json: Str = `
   {"data": {"account_id": "identifier", "session": "plain", "position": "plain"},
@@ -33,6 +37,10 @@ pub fn store() -> Store { json.decode_strict<Store>(store_json) }
 pub fn session_app() -> App { json.decode_strict<App>(session_app_json) }
 
 pub fn session_store() -> Store { json.decode_strict<Store>(session_store_json) }
+
+pub fn tracking_app() -> App { json.decode_strict<App>(tracking_app_json) }
+
+pub fn tracking_store() -> Store { json.decode_strict<Store>(tracking_store_json) }
 
 pub fn brand(features: List<Text>, services: List<Text> = []) -> Brand {
   Brand { name: "Test", features, services }

@@ -458,3 +458,50 @@ test "a store can't name what the app lacks, though a type may cover nothing" wi
     }
   })
 }
+
+fn store_asking(asks_sharing: Bool, tracking_purposes: List<Text>) -> Store {
+  Store { ..samples.tracking_store(), asks_sharing, tracking_purposes }
+}
+
+test "if the store asks, every service has to say third_party, even one that the brand lacks"
+    with scenarios {
+  with_examples(() => {
+    var app = samples.tracking_app()
+    app.modules["network"].third_party = none
+    reason =
+      "service 'network' has to say third_party, since the store asks about sharing or tracking"
+    for store in [samples.tracking_store(), store_asking(true, []), store_asking(false, ["Ads"])] {
+      expect_refusal(app, store, "app: {reason}")
+    }
+
+    expect run_on("label", app, store_asking(false, []), samples.brand(["finder"])).exit_code == 0
+  })
+}
+
+test "a phone module can't say third_party, whatever the store asks" with scenarios {
+  with_examples(() => {
+    var app = samples.tracking_app()
+    for third_party in [false, true] {
+      app.modules["gps"].third_party = third_party
+      for store in [samples.tracking_store(), store_asking(false, [])] {
+        expect_refusal(
+          app,
+          store,
+          "app: module 'gps' runs on the phone, so it can't say third_party",
+        )
+      }
+    }
+  })
+}
+
+test "a tracking purpose has to be in the store's own words" with scenarios {
+  with_examples(() => {
+    for store in [store_asking(true, ["ads"]), store_asking(false, ["Ads", "ads"])] {
+      expect_refusal(
+        samples.tracking_app(),
+        store,
+        "store: tracking purpose 'ads' isn't one of the store's purposes",
+      )
+    }
+  })
+}
