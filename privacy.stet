@@ -31,6 +31,8 @@ pub type Invalid = app.Invalid
 pub type Label = label.Label
 pub type Topic = definitions.Topic
 pub type Disclosure = label.Disclosure
+pub type Sharing = label.Sharing
+pub type Tracking = label.Tracking
 pub type Link = tracing.Link
 pub type Route = reach.Route
 pub type Hop = hops.Hop
@@ -127,7 +129,17 @@ pub fn Labeler.label(self, brand: Brand) -> Label fails Invalid {
     }
   }
 
-  // So what `derive` claims about links holds here too.
+  // It's shared just if a path to a third party calls for that, and tracking just if a chain does.
+  claim if succeeds {
+    every topic: Topic {
+      every mark: Mark {
+        (result.get(topic) is some(disclosure) and disclosure.has(mark))
+          == edition.marks(@store, topic, mark)
+      }
+    }
+  }
+
+  // So what `derive` claims about links and marks holds here too.
   claim if succeeds { identical(result, derive(trace(@app, enabled), @store)) }
 
   traced = @trace(brand)

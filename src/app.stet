@@ -56,6 +56,10 @@ pub fn App.is_service(self, name: Str) -> Bool {
   @modules.get(name) is some(module) and module.runs is :outside
 }
 
+pub fn App.is_third_party(self, name: Str) -> Bool {
+  @modules.get(name) is some(module) and module.third_party == true
+}
+
 pub spec fn App.states_every_party(self) -> Bool {
   every _, module in @modules { module.runs is :phone or module.third_party is not none }
 }

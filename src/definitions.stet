@@ -125,6 +125,18 @@ pub spec fn Store.calls_for(self, app: App, place: Place, topic: Topic) -> Bool 
     and any purpose in module.purposes { covers(@purposes, topic.purpose, purpose) }
 }
 
+// Whether the store wants this topic marked if data gets to this place. For tracking, the data also
+// has to be linked there.
+pub spec fn Store.calls_for_mark(self, app: App, place: Place, topic: Topic, mark: Mark) -> Bool {
+  @calls_for(app, place, topic)
+    and app.modules.get(place.module) is some(module)
+    and module.third_party == true
+    and match mark {
+      :shared => @asks_sharing
+      :tracking => @tracking_purposes.has(topic.purpose)
+    }
+}
+
 spec fn covers(terms: Map<Text, List<Text>>, term: Text, name: Text) -> Bool {
   terms.get(term) is some(names) and names.has(name)
 }

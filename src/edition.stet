@@ -2,7 +2,7 @@
 // labels and on removals both use these terms, so they speak of the same thing. None of it runs.
 import ./app { App }
 import ./brand { Brand }
-import ./definitions { Store, Topic }
+import ./definitions { Mark, Store, Topic }
 import ./hops { Hop, Place, is_described }
 import ./proved
 import ./reach { Route }
@@ -87,6 +87,16 @@ pub spec fn Edition.discloses(self, store: Store, topic: Topic) -> Bool {
 pub spec fn Edition.discloses_linked(self, store: Store, topic: Topic) -> Bool {
   opaque
   any place: Place { @is_linked(place) and store.calls_for(@app, place, topic) }
+}
+
+pub spec fn Edition.marks(self, store: Store, topic: Topic, mark: Mark) -> Bool {
+  opaque
+  any place: Place {
+    store.calls_for_mark(@app, place, topic, mark) and match mark {
+      :shared => @holds(place)
+      :tracking => @is_linked(place)
+    }
+  }
 }
 
 pub spec fn Edition.is_traced_by(self, traced: Trace) -> Bool {

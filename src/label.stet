@@ -1,6 +1,7 @@
 // Derives a brand's privacy label from its trace.
-import ./definitions { Store, Topic }
+import ./definitions { Mark, Store, Topic }
 import ./hops { Place }
+import ./marks { earns_mark, marked }
 import ./reach { Route }
 import ./trace { Link, Trace, is_real_path }
 
@@ -8,9 +9,39 @@ import ./trace { Link, Trace, is_real_path }
 pub type Label = Map<Topic, Disclosure>
 
 // `path` brings the data to `place`, in an outside service. `link` says why it's linked there.
-pub data Disclosure { place: Place, path: Route, link: Link? }
+pub data Disclosure {
+  place: Place,
+  path: Route,
+  link: Link?,
+  shared: Sharing? = none,  // This and `tracking` are none if the store doesn't ask.
+  tracking: Tracking? = none,
+}
+
+// In these, `place` is in a third party, which needn't be the disclosure's own service.
+pub data Sharing { place: Place, path: Route }
+pub data Tracking { place: Place, path: Route, link: Link }
 
 pub fn Disclosure.is_linked(self) -> Bool { @link is not none }
+
+pub fn Disclosure.has(self, mark: Mark) -> Bool {
+  match mark {
+    :shared => @shared is not none
+    :tracking => @tracking is not none
+  }
+}
+
+// Each mark names a third party that calls for it, and its evidence is real.
+spec fn Disclosure.has_real_marks(self, traced: Trace, store: Store, topic: Topic) -> Bool {
+  (if @shared is some(Sharing { place, path }) {
+    earns_mark(traced, store, place, topic, :shared)
+      and is_real_path(traced.app, traced.enabled, path, place)
+  })
+    and if @tracking is some(Tracking { place, path, link }) {
+      earns_mark(traced, store, place, topic, :tracking)
+        and is_real_path(traced.app, traced.enabled, path, place)
+        and traced.is_real_link(link, place)
+    }
+}
 
 // The label is in the order of the store's definitions.
 pub fn derive(traced: Trace, store: Store) -> Label {
@@ -32,7 +63,21 @@ pub fn derive(traced: Trace, store: Store) -> Label {
     }
   }
 
+  // The same goes for sharing and tracking.
+  claim every topic, disclosure in result { disclosure.has_real_marks(traced, store, topic) }
+  claim every place: Place {
+    every topic: Topic {
+      every mark: Mark {
+        if earns_mark(traced, store, place, topic, mark) {
+          result.get(topic) is some(disclosure) and disclosure.has(mark)
+        }
+      }
+    }
+  }
+
   places = grounds(traced, store)
+  shared = marked(traced, store, :shared)
+  tracking = marked(traced, store, :tracking)
   topics = places.keys().sorted_by(topic => store.rank(topic))
   var label = Label()
   for at, topic in topics {
@@ -43,10 +88,25 @@ pub fn derive(traced: Trace, store: Store) -> Label {
     }
 
     place = places[topic]
-    label[topic] = Disclosure { place, path: traced.path_to(place), link: traced.link_to(place) }
+    label[topic] = Disclosure {
+      place,
+      path: traced.path_to(place),
+      link: traced.link_to(place),
+      shared: shared.get(topic).map(other => sharing_at(traced, other)),
+      tracking: tracking.get(topic).map(other => tracking_at(traced, other)),
+    }
   }
 
   label
+}
+
+fn sharing_at(traced: Trace, place: Place) -> Sharing {
+  Sharing { place, path: traced.path_to(place) }
+}
+
+fn tracking_at(traced: Trace, place: Place) -> Tracking {
+  link = traced.link_to(place) else panic("data is linked where it's used to track")
+  Tracking { place, path: traced.path_to(place), link }
 }
 
 // Picks a place that calls for each topic: a linked one if there is one, and then the nearest.

@@ -98,3 +98,46 @@ test "the random apps have both linked and unlinked disclosures, often" {
   labels = List.filled_by(200, seed => model.random_world(u64(seed)).label().values())
   expect labels.count(label => label.has(true) and label.has(false)) >= 20
 }
+
+// The place that a mark names, and the length of its path.
+fn Disclosure.source_of(self, mark: Mark) -> (Place, Int)? {
+  match mark {
+    :shared => @shared.map(shared => (shared.place, shared.path.hops.size))
+    :tracking => @tracking.map(tracking => (tracking.place, tracking.path.hops.size))
+  }
+}
+
+test "marks agree with the model, and take a shortest path to the nearest third party" (seed: u64) {
+  for world in model.worlds(seed) {
+    distances = world.distances()
+    for topic, disclosure in derived(world) {
+      for mark in Mark.all {
+        marking = world.marking(topic, mark)
+        expect disclosure.has(mark) == not marking.is_empty()
+        if disclosure.source_of(mark) is some((place, steps)) {
+          expect marking.has((place.module, place.data))
+          expect marking.map(other => distances[other]).min() == steps
+        }
+      }
+    }
+  }
+}
+
+test "the random apps often have marks from a place other than the disclosure's" {
+  worlds = List.filled_by(200, seed => u64(seed)).flat_map(seed => model.worlds(seed))
+  all = worlds.flat_map(world => derived(world).values())
+  expect all.count(one => one.shared is some(shared) and shared.place != one.place) >= 20
+  expect all.count(one => one.tracking is some(tracking) and tracking.place != one.place) >= 20
+  expect all.count(
+    one => one.shared is some(shared)
+      and one.tracking is some(tracking)
+      and shared.place != tracking.place
+  ) >= 20
+}
+
+test "a store's questions change nothing on a label but its marks" (seed: u64) {
+  world = model.random_world(seed)
+  store = Store { ..world.store, asks_sharing: false, tracking_purposes: [] }
+  expect derived(World { ..world, store }).into_list() == derived(world)
+    .map((topic, disclosure) => (topic, Disclosure { ..disclosure, shared: none, tracking: none }))
+}

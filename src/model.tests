@@ -2,7 +2,7 @@
 import random
 import ./app { App, Combination, Kind, Module, Send }
 import ./brand { Brand }
-import ./definitions { Store, Topic }
+import ./definitions { Mark, Store, Topic }
 
 pub data World { app: App, store: Store, brand: Brand }
 
@@ -57,7 +57,7 @@ fn draft_world(seed: u64) -> World {
   for feature in features { app.features[feature] = some_of(edit rng, phone_modules, 15) }
   for name in phone_modules { app.features[one_of(edit rng, features)].push(name) }
 
-  store = Store {
+  var store = Store {
     name: "Store",
     data_types: Map.of_pairs([("I", ["id"]), ("A", ["a"]), ("AB", ["a", "b"])]),
     purposes: Map.of_pairs([("P", ["p"]), ("PQ", ["p", "q"])]),
@@ -71,6 +71,9 @@ fn draft_world(seed: u64) -> World {
     services: some_of(edit rng, services, 85),
   }
 
+  for name in services { app.modules[name].third_party = rng.below(3) > 0 }
+  store.asks_sharing = rng.below(4) > 0
+  store.tracking_purposes = some_of(edit rng, store.purposes.keys(), 50)
   World { app, store, brand }
 }
 
@@ -117,6 +120,25 @@ pub fn layered_world(seed: u64) -> World {
   world.without_slips()
 }
 
+// A world of third parties, one of which gets only unlinked messages. `random_world` seldom has a
+// disclosure that's shared with one service, and tracking in another that's further off.
+pub fn third_party_world(seed: u64) -> World {
+  var world = draft_world(seed)
+  world.store.asks_sharing = true
+  world.store.tracking_purposes.push("PQ")
+  for name in phone_modules + services {
+    edit module = world.app.modules[name]
+    if services.has(name) { module.third_party = true }
+    for edit send in module.sends {
+      if send.to != "s1" { continue }
+      send.data.retain(data => data != "id")
+      send.unlinked_by = "totals"
+    }
+  }
+
+  world.without_slips()
+}
+
 // A world with one edit to its app, which may or may not make a slip.
 pub fn world_with_edited_app(seed: u64) -> World {
   var rng = random.new(seed +% 1)
@@ -134,7 +156,9 @@ pub fn world_with_edited_app(seed: u64) -> World {
 }
 
 // One world of each kind.
-pub fn worlds(seed: u64) -> List<World> { [random_world(seed), layered_world(seed)] }
+pub fn worlds(seed: u64) -> List<World> {
+  [random_world(seed), layered_world(seed), third_party_world(seed)]
+}
 
 pub fn World.is_on(self, name: Text) -> Bool {
   @app.modules[name].always_on
@@ -220,6 +244,26 @@ pub fn World.label(self) -> Map<Topic, Bool> {
 
   label
 }
+
+// Lists each third party, and the data that it holds, that gives the topic this mark.
+pub fn World.marking(self, topic: Topic, mark: Mark) -> List<(Text, Text)> {
+  var found = List<(Text, Text)>()
+  for (name, data), is_linked in @state() {
+    module = @app.modules[name]
+    is_called_for = @store.data_types[topic.data_type].has(data)
+      and module.purposes.any(purpose => @store.purposes[topic.purpose].has(purpose))
+    counts = match mark {
+      :shared => @store.asks_sharing
+      :tracking => is_linked and @store.tracking_purposes.has(topic.purpose)
+    }
+
+    if module.third_party == true and is_called_for and counts { found.push((name, data)) }
+  }
+
+  found
+}
+
+pub fn World.marks(self, topic: Topic, mark: Mark) -> Bool { not @marking(topic, mark).is_empty() }
 
 // Says, for each module and the data that it holds, how few steps can bring it there.
 pub fn World.distances(self) -> Map<(Text, Text), Int> {

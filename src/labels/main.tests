@@ -505,3 +505,127 @@ test "a tracking purpose has to be in the store's own words" with scenarios {
     }
   })
 }
+
+fn brand_b(services: List<Text> = ["network"]) -> Brand {
+  Brand { name: "B", features: ["accounts", "finder"], services }
+}
+
+// What a command prints for the tracking app, or for one like it.
+fn answered(
+  command: Str,
+  app: App = samples.tracking_app(),
+  store: Store = samples.tracking_store(),
+  brand: Brand = brand_b(),
+) -> Text {
+  done = run_on(command, app, store, brand)
+  expect done.exit_code == 0
+  done.stdout
+}
+
+// A label's lines for Location, and any that follow them, without their evidence.
+fn headlines(label: Str) -> List<Text> {
+  label.lines()[2..].filter(line => not line.starts_with("      ")).map(line => copy line.trim())
+}
+
+// The position gets to the network by way of a service of our own.
+fn relay_app() -> App {
+  var app = samples.tracking_app()
+  app.modules["backend"].sends[0].to = "relay"
+  app.modules["relay"] = Module {
+    runs: :outside,
+    third_party: false,
+    purposes: ["run"],
+    sends: [Send { data: ["position"], to: "network" }],
+  }
+
+  app
+}
+
+// Every brand collects the position, and may also send it straight to a broker.
+fn broker_app() -> App {
+  var app = samples.tracking_app()
+  app.modules["gps"].always_on = true
+  app.modules["gps"].sends.push(Send { data: ["position"], to: "broker" })
+  app.modules["broker"] = Module { runs: :outside, third_party: true, purposes: ["ads"] }
+  app
+}
+
+test "label says what's shared and what's used to track, and why" with scenarios {
+  with_examples(() => {
+    expect answered("label") == """
+      B (S)
+        Location
+          Ads, linked, shared, tracking
+            path: gps collects position; gps sends position to backend
+            link: login collects account_id; login sends account_id to backend; backend joins account_id to position
+            shared: gps collects position; gps sends position to backend; backend sends position to network
+            tracking: gps collects position; gps sends position to backend; backend sends position to network
+            tracking link: login collects account_id; login sends account_id to backend; backend joins account_id to position; backend sends position to network
+          Functionality, linked
+            path: gps collects position; gps sends position to backend
+            link: login collects account_id; login sends account_id to backend; backend joins account_id to position
+        Used to track: Location
+
+      """
+  })
+}
+
+test "data that's linked in one service and shared with another isn't tracking" with scenarios {
+  with_examples(() => {
+    var app = samples.tracking_app()
+    app.modules["backend"].sends[0].unlinked_by = "noise"
+    expect headlines(answered("label", app)) == ["Ads, linked, shared", "Functionality, linked"]
+  })
+}
+
+test "a third party counts only if the brand has it, and only for its own purposes" with scenarios {
+  with_examples(() => {
+    var app = samples.tracking_app()
+    expect headlines(answered("label", brand: brand_b([])))
+      == ["Ads, linked", "Functionality, linked"]
+    app.modules["network"].purposes = ["run"]
+    expect headlines(answered("label", app)) == ["Ads, linked", "Functionality, linked, shared"]
+  })
+}
+
+test "data is shared through a relay, unless the brand lacks that" with scenarios {
+  with_examples(() => {
+    all = brand_b(["backend", "relay", "network"])
+    expect headlines(answered("label", relay_app(), brand: all))[0]
+      == "Ads, linked, shared, tracking"
+    expect headlines(answered("label", relay_app()))[0] == "Ads, linked"
+  })
+}
+
+test "sharing and tracking each name their own nearest third party" with scenarios {
+  with_examples(() => {
+    lines = answered("label", broker_app(), brand: brand_b(["network", "broker"]))
+      .lines()
+      .map(line => copy line)
+    expect lines[5] == "      shared: gps collects position; gps sends position to broker"
+    expect lines[6..8].join("\n") == answered("label").lines()[6..8].join("\n")
+  })
+}
+
+test "a tracking link names the third party's identifier, and not the disclosure's data"
+    with scenarios {
+  with_examples(() => {
+    var app = samples.tracking_app(), store = Store { ..samples.tracking_store(), exempt_data: [] }
+    store.data_types["Location"].extend(["account_id", "home"])
+    app.data["home"] = :identifier
+    app.modules["backend"].combines[0].makes = "home"
+    app.modules["backend"].sends[0].data = ["home"]
+    label = answered("label", app, store)
+    expect label.lines().has("      tracking link: home is an identifier")
+    expect not label.lines().has("      link: home is an identifier")
+  })
+}
+
+test "label speaks only of what the store asks" with scenarios {
+  with_examples(() => {
+    tracking = answered("label", store: store_asking(false, ["Ads"]))
+    expect headlines(tracking)[0] == "Ads, linked, tracking" and not tracking.contains("shar")
+    sharing = answered("label", store: store_asking(true, []))
+    expect headlines(sharing)[0] == "Ads, linked, shared" and not sharing.contains("track")
+  })
+}

@@ -1,5 +1,7 @@
 // Words the library's answers for people, as lines of text.
-import privacy { Audit, Disclosure, Drop, Fate, Hop, Label, Problem, Removal, Route, Topic }
+import privacy {
+  Audit, Disclosure, Drop, Fate, Finding, Hop, Label, Link, Problem, Removal, Route, Topic,
+}
 
 pub fn label_lines(label: Label) -> List<Text> {
   if label.is_empty() { return ["Nothing to disclose."] }
@@ -8,9 +10,15 @@ pub fn label_lines(label: Label) -> List<Text> {
     lines.push(data_type)
     for topic in topics {
       disclosure = label[topic]
-      lines.push("  {topic.purpose}, {linkage(disclosure)}")
+      lines.push("  {topic.purpose}, {summary(disclosure)}")
       lines.append(indented(indented(evidence(disclosure))))
     }
+  }
+
+  tracking = label.keys().filter(topic => label[topic].has(:tracking))
+  if not tracking.is_empty() {
+    data_types = Set.of(tracking.map(topic => topic.data_type))
+    lines.push("Used to track: {data_types.keys().join(", ")}")
   }
 
   lines
@@ -21,12 +29,18 @@ pub fn audit_lines(checked: Audit) -> List<Text> {
   var lines = List<Text>()
   for finding in checked.findings {
     lines.push("{heading(finding.problem)}: {title(finding.topic)}")
-    if finding.problem is :missing | :missing_link {
-      lines.append(indented(evidence(checked.label[finding.topic])))
-    }
+    lines.append(indented(evidence_for(finding, checked.label)))
   }
 
   lines
+}
+
+fn evidence_for(finding: Finding, label: Label) -> List<Text> {
+  match finding.problem {
+    :missing => evidence(label[finding.topic])
+    :missing_link => path_and_link(label[finding.topic])
+    :needless | :needless_link | :repeated => []
+  }
 }
 
 table heading(problem: Problem) -> Str {
@@ -78,23 +92,36 @@ fn title(topic: Topic) -> Text { "{topic.data_type} for {topic.purpose}" }
 
 pub fn indented(lines: [Text]) -> List<Text> { lines.map(line => "  {line}") }
 
-fn linkage(disclosure: Disclosure) -> Str {
-  if disclosure.is_linked() { "linked" } else { "not linked" }
+fn summary(disclosure: Disclosure) -> Text {
+  var words: Text = if disclosure.is_linked() { "linked" } else { "not linked" }
+  if disclosure.has(:shared) { words.add(", shared") }
+  if disclosure.has(:tracking) { words.add(", tracking") }
+  words
 }
 
 fn evidence(disclosure: Disclosure) -> List<Text> {
-  var lines: List<Text> = ["path: {story(disclosure.path)}"]
-  if disclosure.link is some(link) {
-    lines.push(
-      if link.spread.hops.is_empty() {
-        "link: {disclosure.place.data} is an identifier"
-      } else {
-        "link: {story(Route { ..link.identifier, hops: link.identifier.hops + link.spread.hops })}"
-      }
-    )
-  }
+  path_and_link(disclosure) + sharing_evidence(disclosure) + tracking_evidence(disclosure)
+}
 
+fn path_and_link(disclosure: Disclosure) -> List<Text> {
+  var lines: List<Text> = ["path: {story(disclosure.path)}"]
+  if disclosure.link is some(link) { lines.push("link: {link_story(link)}") }
   lines
+}
+
+fn sharing_evidence(disclosure: Disclosure) -> List<Text> {
+  shared = disclosure.shared else return []
+  ["shared: {story(shared.path)}"]
+}
+
+fn tracking_evidence(disclosure: Disclosure) -> List<Text> {
+  tracking = disclosure.tracking else return []
+  ["tracking: {story(tracking.path)}", "tracking link: {link_story(tracking.link)}"]
+}
+
+fn link_story(link: Link) -> Text {
+  if link.spread.hops.is_empty() { return "{link.spread.start.data} is an identifier" }
+  story(Route { ..link.identifier, hops: link.identifier.hops + link.spread.hops })
 }
 
 fn story(route: Route) -> Text {

@@ -3,14 +3,17 @@
 import privacy { Labeler }
 import ../model
 
-// Says whether each topic on a printed label is linked.
-fn read_label(lines: [Text]) -> List<(Topic, Bool)> {
+const tracked_heading: Str = "Used to track: "
+
+// Gives the words that follow each topic on a printed label.
+fn read_label(lines: [Text]) -> List<(Topic, Text)> {
   if lines == ["Nothing to disclose."] { return [] }
-  var topics = List<(Topic, Bool)>(), data_type: Text = ""
+  var topics = List<(Topic, Text)>(), data_type: Text = ""
   for line in lines.filter(line => not line.starts_with("    ")) {
+    if line.starts_with(tracked_heading) { continue }
     match line.trim().cut_text(", ") {
       (heading, none) => data_type = heading
-      (purpose, some(words)) => topics.push((Topic { data_type, purpose }, words == "linked"))
+      (purpose, some(words)) => topics.push((Topic { data_type, purpose }, words))
     }
   }
 
@@ -42,10 +45,28 @@ fn read_removals(lines: [Text]) -> List<Removal> {
   removals
 }
 
-test "a printed label has the model's topics and links" (seed: u64) {
+test "a printed label has the model's topics, links and marks" (seed: u64) {
   for world in model.worlds(seed) {
     label = Labeler(world.app, world.store).label(world.brand)
-    expect read_label(label_lines(label)) == world.label().into_list()
+    expect read_label(label_lines(label)) == world.label().map((topic, is_linked) => {
+      var words: List<Text> = [if is_linked { "linked" } else { "not linked" }]
+      if world.marks(topic, :shared) { words.push("shared") }
+      if world.marks(topic, :tracking) { words.push("tracking") }
+      (topic, words.join(", "))
+    })
+  }
+}
+
+test "a printed label ends with the types that are used to track, if any are" (seed: u64) {
+  for world in model.worlds(seed) {
+    lines = label_lines(Labeler(world.app, world.store).label(world.brand))
+    tracked = world.store.data_types.keys().filter(
+      data_type => world.store.purposes.any(
+        (purpose, _) => world.marks(Topic { data_type, purpose }, :tracking)
+      )
+    )
+    expect lines.count(line => line.starts_with(tracked_heading)) == min(tracked.size, 1)
+    if not tracked.is_empty() { expect lines.last() == tracked_heading + tracked.join(", ") }
   }
 }
 
