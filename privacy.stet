@@ -167,17 +167,17 @@ pub fn Labeler.check(self, brand: Brand) -> Audit fails Invalid {
   claim succeeds == brand.is_valid(@app)
   claim if succeeds { identical(result.label, @label(brand)) }
   claim if succeeds {
-    result.findings.is_empty() == says_exactly(result.label, declared)
+    result.findings.is_empty() == says_exactly(result.label, @store, declared)
   }
 
   claim if succeeds {
     result.findings.all_distinct(finding => finding) and every finding: Finding {
-      result.findings.has(finding) == is_true(result.label, declared, finding)
+      result.findings.has(finding) == is_true(result.label, @store, declared, finding)
     }
   }
 
   label = @label(brand)
-  Audit { findings: findings(label, brand.declared.get(@store.name) else []), label }
+  Audit { findings: findings(label, @store, brand.declared.get(@store.name) else []), label }
 }
 
 pub fn Labeler.removals(self, brand: Brand) -> List<Removal> fails Invalid {

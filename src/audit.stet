@@ -1,27 +1,52 @@
 // Compares what a client has declared to a store with the label that the app calls for.
 import json { Json }
-import ./definitions { Topic }
-import ./label { Label }
+import ./definitions { Mark, Store, Topic }
+import ./label { Disclosure, Label }
 
-pub data Declaration { data_type: Text, purpose: Text, linked: Bool }
+pub data Declaration {
+  data_type: Text,
+  purpose: Text,
+  linked: Bool,
+  shared: Bool = false,
+  tracking: Bool = false,
+}
 
 pub Declaration is Json
 
 pub fn Declaration.topic(self) -> Topic { Topic { data_type: @data_type, purpose: @purpose } }
 
+fn Declaration.has(self, mark: Mark) -> Bool {
+  match mark {
+    :shared => @shared
+    :tracking => @tracking
+  }
+}
+
 pub data Finding { topic: Topic, problem: Problem }
 
-pub type Problem = missing | missing_link | needless | needless_link | repeated
+pub type Problem =
+  | missing
+  | missing_link
+  | needless
+  | needless_link
+  | missing_sharing
+  | needless_sharing
+  | missing_tracking
+  | needless_tracking
+  | repeated
 
 // Lists each finding once: those on the label first, and then the rest as they were declared.
-pub fn findings(label: Label, declared: [Declaration]) -> List<Finding> {
-  claim every finding: Finding { result.has(finding) == is_true(label, declared, finding) }
+pub fn findings(label: Label, store: Store, declared: [Declaration]) -> List<Finding> {
+  claim every finding: Finding {
+    result.has(finding) == is_true(label, store, declared, finding)
+  }
+
   claim result.all_distinct(finding => finding)
 
   // A client passes by saying just what the label says, and in no other way.
-  claim result.is_empty() == says_exactly(label, declared) by {
-    exact_means_no_finding(label, declared)
-    prove if not result.is_empty() { is_true(label, declared, result[0]) }
+  claim result.is_empty() == says_exactly(label, store, declared) by {
+    exact_means_no_finding(label, store, declared)
+    prove if not result.is_empty() { is_true(label, store, declared, result[0]) }
   }
 
   by_topic = declared.group_by(declaration => declaration.topic())
@@ -31,13 +56,14 @@ pub fn findings(label: Label, declared: [Declaration]) -> List<Finding> {
   for at, topic in topics {
     invariant found.all_distinct(finding => finding)
     invariant every finding: Finding {
-      found.has(finding) == (topics[..at].has(finding.topic) and is_true(label, declared, finding))
+      found.has(finding)
+        == (topics[..at].has(finding.topic) and is_true(label, store, declared, finding))
     }
 
     prove (by_topic.get(topic) else []).size == times_declared(declared, topic)
-    problems = problems_with(label, topic, by_topic.get(topic) else [])
+    problems = problems_with(label, store, topic, by_topic.get(topic) else [])
     prove every problem: Problem {
-      problems.has(problem) == is_true(label, declared, Finding { topic, problem })
+      problems.has(problem) == is_true(label, store, declared, Finding { topic, problem })
     }
 
     found.append(problems.map(problem => Finding { topic, problem }))
@@ -47,7 +73,12 @@ pub fn findings(label: Label, declared: [Declaration]) -> List<Finding> {
 }
 
 // `declared` has only the declarations of this topic.
-fn problems_with(label: Label, topic: Topic, declared: [Declaration]) -> List<Problem> {
+fn problems_with(
+  label: Label,
+  store: Store,
+  topic: Topic,
+  declared: [Declaration],
+) -> List<Problem> {
   claim result.all_distinct(problem => problem)
 
   var problems = List<Problem>()
@@ -55,6 +86,14 @@ fn problems_with(label: Label, topic: Topic, declared: [Declaration]) -> List<Pr
     if declared.is_empty() { problems.push(:missing) }
     if declared.any(declaration => declaration.linked != disclosure.is_linked()) {
       problems.push(if disclosure.is_linked() { :missing_link } else { :needless_link })
+    }
+
+    if misstates(declared, store, disclosure, :shared) {
+      problems.push(if disclosure.has(:shared) { :missing_sharing } else { :needless_sharing })
+    }
+
+    if misstates(declared, store, disclosure, :tracking) {
+      problems.push(if disclosure.has(:tracking) { :missing_tracking } else { :needless_tracking })
     }
   } else {
     problems.push(:needless)
@@ -64,7 +103,12 @@ fn problems_with(label: Label, topic: Topic, declared: [Declaration]) -> List<Pr
   problems
 }
 
-pub spec fn is_true(label: Label, declared: [Declaration], finding: Finding) -> Bool {
+// An answer to a question that the store doesn't ask can't be wrong.
+fn misstates(declared: [Declaration], store: Store, disclosure: Disclosure, mark: Mark) -> Bool {
+  store.asks(mark) and declared.any(declaration => declaration.has(mark) != disclosure.has(mark))
+}
+
+pub spec fn is_true(label: Label, store: Store, declared: [Declaration], finding: Finding) -> Bool {
   topic = finding.topic
   times = times_declared(declared, topic)
   match finding.problem {
@@ -77,39 +121,71 @@ pub spec fn is_true(label: Label, declared: [Declaration], finding: Finding) -> 
     :needless_link => label.get(topic) is some(disclosure)
       and disclosure.link is none
       and declares(declared, topic, true)
+    :missing_sharing => answers_wrongly(label, store, declared, topic, :shared, false)
+    :needless_sharing => answers_wrongly(label, store, declared, topic, :shared, true)
+    :missing_tracking => answers_wrongly(label, store, declared, topic, :tracking, false)
+    :needless_tracking => answers_wrongly(label, store, declared, topic, :tracking, true)
   }
 }
 
-// Each line of the label is declared once, with the right link, and nothing else is declared.
-pub spec fn says_exactly(label: Label, declared: [Declaration]) -> Bool {
+// Each line of the label is declared once, with the right link and the right answer to each of the
+// store's questions, and nothing else is declared.
+pub spec fn says_exactly(label: Label, store: Store, declared: [Declaration]) -> Bool {
   (every topic, disclosure in label { declares(declared, topic, disclosure.link is not none) })
     and every declaration in declared {
       topic = Topic { data_type: declaration.data_type, purpose: declaration.purpose }
       label.get(topic) is some(disclosure)
         and declaration.linked == (disclosure.link is not none)
+        and (if store.asks_sharing { declaration.shared == (disclosure.shared is not none) })
+        and (if store.tracking_purposes.size > 0 {
+          declaration.tracking == (disclosure.tracking is not none)
+        })
         and times_declared(declared, topic) == 1
     }
 }
 
 spec fn times_declared(declared: [Declaration], topic: Topic) -> Int {
-  declared.count(each => each.data_type == topic.data_type and each.purpose == topic.purpose)
+  declared.count(each => is_about(each, topic))
 }
 
 spec fn declares(declared: [Declaration], topic: Topic, linked: Bool) -> Bool {
-  declared.has(Declaration { data_type: topic.data_type, purpose: topic.purpose, linked })
+  any each in declared { is_about(each, topic) and each.linked == linked }
 }
 
-proof fn exact_means_no_finding(label: Label, declared: [Declaration]) {
-  claim says_exactly(label, declared)
-    == every finding: Finding { not is_true(label, declared, finding) }
+// The store asks about the mark, and a declaration gives this answer where the label has the other.
+spec fn answers_wrongly(
+  label: Label,
+  store: Store,
+  declared: [Declaration],
+  topic: Topic,
+  mark: Mark,
+  answer: Bool,
+) -> Bool {
+  store.asks(mark)
+    and label.get(topic) is some(disclosure)
+    and disclosure.has(mark) != answer
+    and any each in declared { is_about(each, topic) and each.has(mark) == answer }
+}
 
-  if every finding: Finding { not is_true(label, declared, finding) } {
+spec fn is_about(declaration: Declaration, topic: Topic) -> Bool {
+  declaration.data_type == topic.data_type and declaration.purpose == topic.purpose
+}
+
+proof fn exact_means_no_finding(label: Label, store: Store, declared: [Declaration]) {
+  claim says_exactly(label, store, declared)
+    == every finding: Finding { not is_true(label, store, declared, finding) }
+
+  if every finding: Finding { not is_true(label, store, declared, finding) } {
     prove every topic: Topic {
-      not is_true(label, declared, Finding { topic, problem: :missing })
-        and not is_true(label, declared, Finding { topic, problem: :missing_link })
-        and not is_true(label, declared, Finding { topic, problem: :needless })
-        and not is_true(label, declared, Finding { topic, problem: :needless_link })
-        and not is_true(label, declared, Finding { topic, problem: :repeated })
+      not is_true(label, store, declared, Finding { topic, problem: :missing })
+        and not is_true(label, store, declared, Finding { topic, problem: :missing_link })
+        and not is_true(label, store, declared, Finding { topic, problem: :needless })
+        and not is_true(label, store, declared, Finding { topic, problem: :needless_link })
+        and not is_true(label, store, declared, Finding { topic, problem: :missing_sharing })
+        and not is_true(label, store, declared, Finding { topic, problem: :needless_sharing })
+        and not is_true(label, store, declared, Finding { topic, problem: :missing_tracking })
+        and not is_true(label, store, declared, Finding { topic, problem: :needless_tracking })
+        and not is_true(label, store, declared, Finding { topic, problem: :repeated })
     }
   }
 }

@@ -6,7 +6,7 @@ import ./trace { trace }
 fn problems(declared: [Declaration]) -> List<Text> {
   app = samples.app()
   enabled = samples.brand(["accounts"], ["metrics"]).enabled_modules(app)
-  found = findings(derive(trace(app, enabled), samples.store()), declared)
+  found = findings(derive(trace(app, enabled), samples.store()), samples.store(), declared)
   found.map(finding => "{finding.problem} {finding.topic.data_type}")
 }
 

@@ -12,6 +12,7 @@ pub const pharmacy_json: Str = embed "../examples/brands/pharmacy.json"
 // The backend joins a position to an account, and sends it on to another company's ad network.
 const tracking_app_json: Str = embed "../examples/tracking/app.json"
 const tracking_store_json: Str = embed "../examples/tracking/store.json"
+const tracking_brand_json: Str = embed "../examples/tracking/brand.json"
 
 // The backend gets an account with a session's number, and that number with a position.
 pub const session_app_json: Str = `
@@ -41,6 +42,8 @@ pub fn session_store() -> Store { json.decode_strict<Store>(session_store_json) 
 pub fn tracking_app() -> App { json.decode_strict<App>(tracking_app_json) }
 
 pub fn tracking_store() -> Store { json.decode_strict<Store>(tracking_store_json) }
+
+pub fn tracking_brand() -> Brand { json.decode_strict<Brand>(tracking_brand_json) }
 
 pub fn brand(features: List<Text>, services: List<Text> = []) -> Brand {
   Brand { name: "Test", features, services }

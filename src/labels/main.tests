@@ -1,6 +1,6 @@
 // These tests run the real main on a simulated machine.
 import json
-import privacy { Combination, Declaration, Kind, Module, Send }
+import privacy { Combination, Declaration, Kind, Mark, Module, Send }
 import server/scenarios { CommandResult, run_command, write_file }
 import ../samples
 
@@ -627,5 +627,102 @@ test "label speaks only of what the store asks" with scenarios {
     expect headlines(tracking)[0] == "Ads, linked, tracking" and not tracking.contains("shar")
     sharing = answered("label", store: store_asking(true, []))
     expect headlines(sharing)[0] == "Ads, linked, shared" and not sharing.contains("track")
+  })
+}
+
+fn location(
+  purpose: Text,
+  linked: Bool = true,
+  shared: Bool = false,
+  tracking: Bool = false,
+) -> Declaration {
+  Declaration { data_type: "Location", purpose, linked, shared, tracking }
+}
+
+fn checked_with(
+  declared: List<Declaration>,
+  store: Store = samples.tracking_store(),
+) -> CommandResult {
+  var brand = brand_b()
+  brand.declared["S"] = declared
+  run_on("check", samples.tracking_app(), store, brand)
+}
+
+test "a client passes with the right marks, which are false if they're left out" with scenarios {
+  with_examples(() => {
+    expect answered("check", brand: samples.tracking_brand())
+      == "B (S)\n  The declarations match the label.\n"
+  })
+}
+
+test "a wrong mark is a finding, and a missing one shows just its own evidence" with scenarios {
+  with_examples(() => {
+    ads = location("Ads", linked: false)
+    expect checked_with([ads, location("Functionality", shared: true, tracking: true)])
+      == CommandResult {
+        exit_code: 1,
+        stdout: """
+          B (S)
+            missing link: Location for Ads
+              path: gps collects position; gps sends position to backend
+              link: login collects account_id; login sends account_id to backend; backend joins account_id to position
+            missing sharing: Location for Ads
+              shared: gps collects position; gps sends position to backend; backend sends position to network
+            missing tracking: Location for Ads
+              tracking: gps collects position; gps sends position to backend; backend sends position to network
+              tracking link: login collects account_id; login sends account_id to backend; backend joins account_id to position; backend sends position to network
+            needless sharing: Location for Functionality
+            needless tracking: Location for Functionality
+
+          """,
+      }
+  })
+}
+
+test "a missing disclosure is one finding, with all of its evidence" with scenarios {
+  with_examples(() => {
+    evidence = answered("label").lines()[3..8].map(line => "    {line.trim()}\n").join("")
+    expect checked_with([location("Functionality")])
+      == CommandResult { exit_code: 1, stdout: "B (S)\n  missing: Location for Ads\n{evidence}" }
+  })
+}
+
+test "each wrong mark is listed once, after the link and before the repeat" with scenarios {
+  with_examples(() => {
+    ads = location("Ads", shared: true, tracking: true)
+    wrong = location("Functionality", linked: false, shared: true, tracking: true)
+    stray = location("Research", shared: true, tracking: true)
+    checked =
+      checked_with([stray, ads, location("Ads"), wrong, location("Functionality"), wrong, ads])
+    expect checked.stdout.lines()[1..].filter(line => not line.starts_with("    ")) == [
+      "  missing sharing: Location for Ads",
+      "  missing tracking: Location for Ads",
+      "  repeated: Location for Ads",
+      "  missing link: Location for Functionality",
+      "  needless sharing: Location for Functionality",
+      "  needless tracking: Location for Functionality",
+      "  repeated: Location for Functionality",
+      "  needless: Location for Research",
+    ]
+  })
+}
+
+test "one wrong mark fails the check, just if the store asks about it" with scenarios {
+  ads = location("Ads", shared: true, tracking: true)
+  cases: List<(List<Declaration>, Mark)> = [
+    ([location("Ads", tracking: true), location("Functionality")], :shared),
+    ([ads, location("Functionality", shared: true)], :shared),
+    ([location("Ads", tracking: true), location("Functionality", shared: true)], :shared),
+    ([location("Ads", shared: true), location("Functionality")], :tracking),
+    ([ads, location("Functionality", tracking: true)], :tracking),
+  ]
+  with_examples(() => {
+    for (declared, wrong) in cases {
+      sharing = checked_with(declared, store_asking(true, [])).exit_code
+      tracking = checked_with(declared, store_asking(false, ["Ads"])).exit_code
+      expect sharing == if wrong is :shared { 1 } else { 0 }
+      expect tracking == if wrong is :tracking { 1 } else { 0 }
+      expect checked_with(declared, store_asking(false, [])).exit_code == 0
+    }
   })
 }

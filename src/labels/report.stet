@@ -39,16 +39,22 @@ fn evidence_for(finding: Finding, label: Label) -> List<Text> {
   match finding.problem {
     :missing => evidence(label[finding.topic])
     :missing_link => path_and_link(label[finding.topic])
-    :needless | :needless_link | :repeated => []
+    :missing_sharing => sharing_evidence(label[finding.topic])
+    :missing_tracking => tracking_evidence(label[finding.topic])
+    :needless | :needless_link | :needless_sharing | :needless_tracking | :repeated => []
   }
 }
 
 table heading(problem: Problem) -> Str {
-  :missing       => "missing"
-  :missing_link  => "missing link"
-  :needless      => "needless"
-  :needless_link => "needless link"
-  :repeated      => "repeated"
+  :missing           => "missing"
+  :missing_link      => "missing link"
+  :needless          => "needless"
+  :needless_link     => "needless link"
+  :missing_sharing   => "missing sharing"
+  :needless_sharing  => "needless sharing"
+  :missing_tracking  => "missing tracking"
+  :needless_tracking => "needless tracking"
+  :repeated          => "repeated"
 }
 
 pub fn removal_lines(removals: [Removal]) -> List<Text> {
