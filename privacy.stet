@@ -42,6 +42,7 @@ pub type Finding = audit.Finding
 pub type Problem = audit.Problem
 pub type Removal = removal.Removal
 pub type Drop = removal.Drop
+pub type Stop = removal.Stop
 pub type Fate = fate.Fate
 
 pub type Labeler { pub readonly app: App, pub readonly store: Store }

@@ -29,6 +29,10 @@ pub spec fn Edition.without(self, removed: [Text]) -> Edition {
   Edition { ..self, features: @features.filter(feature => not removed.has(feature)) }
 }
 
+pub spec fn Edition.without_service(self, removed: Text) -> Edition {
+  Edition { ..self, services: @services.filter(service => service != removed) }
+}
+
 pub spec fn Edition.is_on(self, name: Text) -> Bool {
   @app.modules.get(name) is some(module)
     and (module.always_on or @services.has(name) or any feature in @features {

@@ -1,11 +1,13 @@
-// Names the features whose removal would drop a disclosure, by tracing the brand without them.
+// Names the features whose removal would drop a disclosure, and the features and services whose
+// removal would stop its sharing or tracking, by tracing the brand without them.
 part proofs/removal
 
 import ./app { App }
 import ./brand { Brand }
-import ./definitions { Store, Topic }
+import ./definitions { Mark, Store, Topic }
 import ./edition { Edition, a_trace_is_exact, more_modules_disclose_more }
 import ./label { grounds }
+import ./marks { marked }
 import ./narrow { is_within, narrowed }
 import ./trace { Trace, trace }
 
@@ -13,7 +15,12 @@ pub data Removal {
   topic: Topic,
   drop: Drop,
   unlinking: List<Text>,  // Removing any one of these keeps the disclosure, but ends its link.
+  stop_sharing: Stop? = none,  // This is none if it isn't shared.
+  stop_tracking: Stop? = none,  // This is none if it isn't tracking.
 }
+
+// Removing any one of these is enough. If both lists are empty, no one removal is.
+pub data Stop { features: List<Text>, services: List<Text> }
 
 pub type Drop =
   | any_of(List<Text>)  // Removing any one of these features is enough.
@@ -47,7 +54,32 @@ spec fn is_unavoidable(edition: Edition, store: Store, topic: Topic) -> Bool {
   edition.without(edition.features).discloses(store, topic)
 }
 
-// What it says is so, and it leaves out no feature that would be enough by itself.
+// There's advice just if the topic has the mark, and it names just the removals that would end
+// that.
+spec fn is_right_stop(
+  advice: Stop?,
+  edition: Edition,
+  store: Store,
+  topic: Topic,
+  mark: Mark,
+) -> Bool {
+  opaque
+  (advice is not none) == edition.marks(store, topic, mark)
+    and if advice is some(stop) {
+      (every feature: Text {
+        stop.features.has(feature)
+          == (edition.features.has(feature)
+            and not edition.without([feature]).marks(store, topic, mark))
+      })
+        and every service: Text {
+          stop.services.has(service)
+            == (edition.services.has(service)
+              and not edition.without_service(service).marks(store, topic, mark))
+        }
+    }
+}
+
+// What it says is so, and it leaves out no removal that would be enough by itself.
 pub spec fn is_right(removal: Removal, edition: Edition, store: Store) -> Bool {
   opaque
   (every feature: Text {
@@ -57,6 +89,8 @@ pub spec fn is_right(removal: Removal, edition: Edition, store: Store) -> Bool {
       (removal.drop is :any_of(named) and named.has(feature))
         == drops(edition, store, removal.topic, feature)
     })
+    and is_right_stop(removal.stop_sharing, edition, store, removal.topic, :shared)
+    and is_right_stop(removal.stop_tracking, edition, store, removal.topic, :tracking)
     and match removal.drop {
       :any_of(named) => named.size > 0
       :all_of(named) => named.size > 1 and drop_together(edition, store, removal.topic, named)
@@ -64,14 +98,41 @@ pub spec fn is_right(removal: Removal, edition: Edition, store: Store) -> Bool {
     }
 }
 
-// Says whether each topic on a label is linked.
-type Outline = Map<Topic, Bool>
+// A label without its evidence. `topics` says whether each one is linked.
+data Outline { topics: Map<Topic, Bool>, shared: Set<Topic>, tracking: Set<Topic> }
+
+fn Outline.marks(self, topic: Topic, mark: Mark) -> Bool {
+  match mark {
+    :shared => @shared.has(topic)
+    :tracking => @tracking.has(topic)
+  }
+}
+
+fn Outline.has_marks(self) -> Bool { not @shared.is_empty() or not @tracking.is_empty() }
+
+spec fn are_topics_of(topics: Map<Topic, Bool>, edition: Edition, store: Store) -> Bool {
+  every topic: Topic {
+    topics.has(topic) == edition.discloses(store, topic)
+      and (topics.get(topic) == true) == edition.discloses_linked(store, topic)
+  }
+}
 
 spec fn is_outline_of(outlined: Outline, edition: Edition, store: Store) -> Bool {
-  every topic: Topic {
-    outlined.has(topic) == edition.discloses(store, topic)
-      and (outlined.get(topic) == true) == edition.discloses_linked(store, topic)
+  are_topics_of(outlined.topics, edition, store) and every topic: Topic {
+    every mark: Mark {
+      outlined.marks(topic, mark) == edition.marks(store, topic, mark)
+    }
   }
+}
+
+fn topics_of(traced: Trace, store: Store) -> Map<Topic, Bool> {
+  claim every edition: Edition {
+    if edition.is_traced_by(traced) { are_topics_of(result, edition, store) }
+  } by {
+    a_trace_is_exact(edition, traced)
+  }
+
+  Map.of_pairs(grounds(traced, store).map((topic, place) => (topic, traced.is_linked(place))))
 }
 
 fn outline(traced: Trace, store: Store) -> Outline {
@@ -81,21 +142,101 @@ fn outline(traced: Trace, store: Store) -> Outline {
     a_trace_is_exact(edition, traced)
   }
 
-  Map.of_pairs(grounds(traced, store).map((topic, place) => (topic, traced.is_linked(place))))
+  Outline {
+    topics: topics_of(traced, store),
+    shared: Set.of(marked(traced, store, :shared).keys()),
+    tracking: Set.of(marked(traced, store, :tracking).keys()),
+  }
 }
 
-// Outlines the label that the brand would have with just these features.
-fn outline_with(app: App, store: Store, brand: Brand, features: [Text]) -> Outline {
-  claim is_outline_of(result, Edition { app, features, services: brand.services }, store)
+// The topics that the brand's label would have with just these features.
+fn topics_with(app: App, store: Store, brand: Brand, features: [Text]) -> Map<Topic, Bool> {
+  claim are_topics_of(result, Edition { app, features, services: brand.services }, store)
 
+  smaller = Brand { name: brand.name, features, services: brand.services }
+  topics_of(trace(app, smaller.enabled_modules(app)), store)
+}
+
+fn outline_without_feature(app: App, store: Store, brand: Brand, feature: Text) -> Outline {
+  claim is_outline_of(result, Edition.of(app, brand).without([feature]), store)
+
+  features = brand.features.filter(other => other != feature)
   smaller = Brand { name: brand.name, features, services: brand.services }
   outline(trace(app, smaller.enabled_modules(app)), store)
 }
 
-fn outline_without(app: App, store: Store, brand: Brand, feature: Text) -> Outline {
-  claim is_outline_of(result, Edition.of(app, brand).without([feature]), store)
+fn outline_without_service(app: App, store: Store, brand: Brand, service: Text) -> Outline {
+  claim is_outline_of(result, Edition.of(app, brand).without_service(service), store)
 
-  outline_with(app, store, brand, brand.features.filter(other => other != feature))
+  services = brand.services.filter(other => other != service)
+  smaller = Brand { name: brand.name, features: brand.features, services }
+  outline(trace(app, smaller.enabled_modules(app)), store)
+}
+
+// A brand's outline, and what's left of it after each single removal, in the brand's order.
+data Outlines {
+  whole: Outline,
+  without_feature: Map<Text, Outline>,
+  without_service: Map<Text, Outline>,  // This is left empty if there are no marks to stop.
+}
+
+spec fn are_outlines_of(outlines: Outlines, edition: Edition, store: Store) -> Bool {
+  is_outline_of(outlines.whole, edition, store)
+    and (every feature: Text {
+      outlines.without_feature.has(feature) == edition.features.has(feature)
+    })
+    and (every feature, smaller in outlines.without_feature {
+      is_outline_of(smaller, edition.without([feature]), store)
+    })
+    and (every service: Text {
+      outlines.without_service.has(service)
+        == (outlines.whole.has_marks() and edition.services.has(service))
+    })
+    and every service, smaller in outlines.without_service {
+      is_outline_of(smaller, edition.without_service(service), store)
+    }
+}
+
+fn outlines_of(traced: Trace, store: Store, brand: Brand) -> Outlines {
+  spec edition = Edition.of(traced.app, brand)
+
+  proved require edition.is_traced_by(traced)
+
+  claim are_outlines_of(result, edition, store)
+
+  whole = outline(traced, store)
+  var without_feature = Map<Text, Outline>(), without_service = Map<Text, Outline>()
+  for at, feature in brand.features {
+    invariant every other: Text {
+      without_feature.has(other) == brand.features[..at].has(other)
+    }
+
+    invariant every other, smaller in without_feature {
+      is_outline_of(smaller, edition.without([other]), store)
+    }
+
+    if not without_feature.has(feature) {
+      without_feature[feature] = outline_without_feature(traced.app, store, brand, feature)
+    }
+  }
+
+  if whole.has_marks() {
+    for at, service in brand.services {
+      invariant every other: Text {
+        without_service.has(other) == brand.services[..at].has(other)
+      }
+
+      invariant every other, smaller in without_service {
+        is_outline_of(smaller, edition.without_service(other), store)
+      }
+
+      if not without_service.has(service) {
+        without_service[service] = outline_without_service(traced.app, store, brand, service)
+      }
+    }
+  }
+
+  Outlines { whole, without_feature, without_service }
 }
 
 // Has an entry for each disclosure, in the label's order.
@@ -111,47 +252,31 @@ pub fn removals(app: App, store: Store, brand: Brand) -> List<Removal> {
 
   traced = trace(app, brand.enabled_modules(app))
   prove edition.is_traced_by(traced)
-  whole = outline(traced, store)
-  var without = Map<Text, Outline>()
-  for at, feature in brand.features {
-    invariant every other: Text { without.has(other) == brand.features[..at].has(other) }
-    invariant every other, smaller in without {
-      is_outline_of(smaller, edition.without([other]), store)
-    }
-
-    if not without.has(feature) {
-      without[feature] = outline_without(app, store, brand, feature)
-    }
-  }
-
+  outlines = outlines_of(traced, store, brand)
+  whole = outlines.whole.topics
   topics = whole.keys().sorted_by(topic => store.rank(topic))
   proof permutation_distinct(whole.keys(), topics, topic => topic)
   prove every topic: Topic { topics.has(topic) == edition.discloses(store, topic) }
-  topics.map(topic => removal_for(traced, store, brand, without, topic, whole[topic]))
+  topics.map(topic => removal_for(traced, store, brand, outlines, topic))
 }
 
-// `without` has the outline that's left when each feature is removed by itself.
 fn removal_for(
   traced: Trace,
   store: Store,
   brand: Brand,
-  without: Map<Text, Outline>,
+  outlines: Outlines,
   topic: Topic,
-  is_linked: Bool,
 ) -> Removal {
   spec edition = Edition.of(traced.app, brand)
 
   proved require edition.is_traced_by(traced) and edition.discloses(store, topic)
-  proved require is_linked == edition.discloses_linked(store, topic)
-  proved require every feature: Text { without.has(feature) == brand.features.has(feature) }
-  proved require every feature, smaller in without {
-    is_outline_of(smaller, edition.without([feature]), store)
-  }
+  proved require are_outlines_of(outlines, edition, store)
 
   claim result.topic == topic and is_right(result, edition, store)
 
+  is_linked = outlines.whole.topics[topic]
   var dropping = List<Text>(), unlinking = List<Text>()
-  for feature, smaller in without {
+  for feature, smaller in outlines.without_feature {
     invariant every other: Text {
       dropping.has(other) == (not _rest.has(other) and drops(edition, store, topic, other))
     }
@@ -160,17 +285,38 @@ fn removal_for(
       unlinking.has(other) == (not _rest.has(other) and unlinks(edition, store, topic, other))
     }
 
-    match smaller.get(topic) {
+    match smaller.topics.get(topic) {
       none => dropping.push(feature)
       some(stays_linked) => if is_linked and not stays_linked { unlinking.push(feature) }
     }
   }
 
-  if not dropping.is_empty() { return Removal { topic, drop: :any_of(dropping), unlinking } }
+  stop_sharing = stop_for(outlines, topic, :shared)
+  stop_tracking = stop_for(outlines, topic, :tracking)
+  if not dropping.is_empty() {
+    return Removal { topic, drop: :any_of(dropping), unlinking, stop_sharing, stop_tracking }
+  }
+
   cut = narrowed(traced, store, topic)
   drop = joint_drop(cut, store, brand, topic)
   proof a_drop_carries_over(edition, traced, cut, store, topic, drop)
-  Removal { topic, drop, unlinking }
+  Removal { topic, drop, unlinking, stop_sharing, stop_tracking }
+}
+
+fn stop_for(outlines: Outlines, topic: Topic, mark: Mark) -> Stop? {
+  if not outlines.whole.marks(topic, mark) { return none }
+  Stop {
+    features: stopping(outlines.without_feature, topic, mark),
+    services: stopping(outlines.without_service, topic, mark),
+  }
+}
+
+fn stopping(without: Map<Text, Outline>, topic: Topic, mark: Mark) -> List<Text> {
+  claim every name: Text {
+    result.has(name) == (without.get(name) is some(smaller) and not smaller.marks(topic, mark))
+  }
+
+  without.keys().filter(name => not without[name].marks(topic, mark))
 }
 
 // Starts with no features, and puts back each one that doesn't bring the topic back. More features
@@ -190,7 +336,7 @@ fn joint_drop(app: App, store: Store, brand: Brand, topic: Topic) -> Drop {
     edition.without(edition.features),
     store,
   )
-  if outline_with(app, store, brand, kept).has(topic) { return :unavoidable }
+  if topics_with(app, store, brand, kept).has(topic) { return :unavoidable }
   features = Set.of(brand.features).keys()
   for at, feature in features {
     invariant not Edition { ..edition, features: kept }.discloses(store, topic)
@@ -208,7 +354,7 @@ fn joint_drop(app: App, store: Store, brand: Brand, topic: Topic) -> Drop {
     proof keeping_more_discloses_more(edition, store, topic, kept, feature)
     spec before = kept
     kept.push(feature)
-    if outline_with(app, store, brand, kept).has(topic) {
+    if topics_with(app, store, brand, kept).has(topic) {
       kept.truncate(kept.size - 1)
 
       // The feature is the one that brought the topic back.

@@ -81,3 +81,49 @@ fn expect_true_advice(world: World) {
     }
   }
 }
+
+fn World.stop(self, topic: Topic, mark: Mark) -> Stop? {
+  if not @marks(topic, mark) { return none }
+  Stop {
+    features: @brand.features.filter(removed => {
+      features = @brand.features.filter(feature => feature != removed)
+      not World { ..self, brand: Brand { ..@brand, features } }.marks(topic, mark)
+    }),
+    services: @brand.services.filter(removed => {
+      services = @brand.services.filter(service => service != removed)
+      not World { ..self, brand: Brand { ..@brand, services } }.marks(topic, mark)
+    }),
+  }
+}
+
+test "the advice to stop agrees with the model's marks for each smaller brand" (seed: u64) {
+  for world in model.worlds(seed) {
+    for removal in Labeler(world.app, world.store).removals(world.brand) {
+      expect removal.stop_sharing == world.stop(removal.topic, :shared)
+      expect removal.stop_tracking == world.stop(removal.topic, :tracking)
+    }
+  }
+}
+
+fn stop_tracking(app: App, features: List<Text>, services: List<Text>) -> Stop? {
+  removals(app, samples.tracking_store(), samples.brand(features, services))[0].stop_tracking
+}
+
+test "removals are named once in the brand's order, and never a service that's always on" {
+  var app = samples.tracking_app()
+  features: List<Text> = ["finder", "accounts", "finder"]
+  services: List<Text> = ["network", "backend", "network"]
+  expect stop_tracking(app, features, services)
+    == Stop { features: ["finder", "accounts"], services: ["network"] }
+  app.modules["backend"].always_on = false
+  expect stop_tracking(app, features, services)
+    == Stop { features: ["finder", "accounts"], services: ["network", "backend"] }
+}
+
+test "a feature and a service of the same name are removed apart" {
+  var app = samples.tracking_app()
+  app.features["network"] = []
+  app.features["backend"] = ["gps"]
+  expect stop_tracking(app, ["network", "backend", "accounts"], ["backend", "network"])
+    == Stop { features: ["backend", "accounts"], services: ["network"] }
+}

@@ -14,7 +14,7 @@ type Command =
   | label(Files)  // print each label, with the path behind each disclosure
   // compare what each client declared with its label, and exit with 1 if they differ
   | check(Files)
-  | drops(Files)  // name the features whose removal would drop each disclosure
+  | drops(Files)  // name what to remove to drop each disclosure, or stop its sharing or tracking
   | trace(Files)  // say whether each kind of data leaves the phone, and where it's linked
 
 data Files { app: cli.File, store: cli.File, brands: Brands }

@@ -726,3 +726,53 @@ test "one wrong mark fails the check, just if the store asks about it" with scen
     }
   })
 }
+
+test "drops says how to stop sharing and tracking" with scenarios {
+  with_examples(() => {
+    expect answered("drops") == """
+      B (S)
+        Location for Ads
+          to drop it, remove finder
+          to unlink it, remove accounts
+          to stop sharing, remove finder or service network
+          to stop tracking, remove accounts or finder or service network
+        Location for Functionality
+          to drop it, remove finder
+          to unlink it, remove accounts
+
+      """
+  })
+}
+
+test "a service of our own is named if the data has to pass through it" with scenarios {
+  with_examples(() => {
+    expect answered("drops", relay_app(), brand: brand_b(["backend", "relay", "network"]))
+      .lines()
+      .has("    to stop sharing, remove finder or service relay or service network")
+  })
+}
+
+test "drops says so if no one removal is enough" with scenarios {
+  with_examples(() => {
+    var app = broker_app()
+    brand = brand_b(["network", "broker"])
+    expect answered("drops", app, brand: brand).lines()[4..6] == [
+      "    no one removal stops sharing",
+      "    to stop tracking, remove accounts or service network",
+    ]
+    for name in ["login", "network"] { app.modules[name].always_on = true }
+    expect answered("drops", app, brand: brand).lines()[3..5]
+      == ["    no one removal stops sharing", "    no one removal stops tracking"]
+  })
+}
+
+test "drops speaks only of what the store asks, and trace of neither" with scenarios {
+  with_examples(() => {
+    both = answered("drops")
+    expect answered("drops", store: store_asking(false, ["Ads"])).lines()
+      == both.lines().filter(line => not line.contains("sharing"))
+    expect answered("drops", store: store_asking(true, [])).lines()
+      == both.lines().filter(line => not line.contains("tracking"))
+    expect answered("trace") == answered("trace", store: store_asking(false, []))
+  })
+}

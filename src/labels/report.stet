@@ -1,6 +1,6 @@
 // Words the library's answers for people, as lines of text.
 import privacy {
-  Audit, Disclosure, Drop, Fate, Finding, Hop, Label, Link, Problem, Removal, Route, Topic,
+  Audit, Disclosure, Drop, Fate, Finding, Hop, Label, Link, Problem, Removal, Route, Stop, Topic,
 }
 
 pub fn label_lines(label: Label) -> List<Text> {
@@ -66,6 +66,9 @@ pub fn removal_lines(removals: [Removal]) -> List<Text> {
     if not removal.unlinking.is_empty() {
       lines.push("  to unlink it, remove {removal.unlinking.join(" or ")}")
     }
+
+    if removal.stop_sharing is some(stop) { lines.push("  {advice_to_stop("sharing", stop)}") }
+    if removal.stop_tracking is some(stop) { lines.push("  {advice_to_stop("tracking", stop)}") }
   }
 
   lines
@@ -77,6 +80,12 @@ fn advice(drop: Drop) -> Text {
     :all_of(features) => "to drop it, remove {features.join(" and ")} together"
     :unavoidable => "it stays even with no features"
   }
+}
+
+fn advice_to_stop(activity: Str, stop: Stop) -> Text {
+  names = stop.features + stop.services.map(service => "service {service}")
+  if names.is_empty() { return "no one removal stops {activity}" }
+  "to stop {activity}, remove {names.join(" or ")}"
 }
 
 pub fn fate_lines(fates: Map<Text, Fate>) -> List<Text> {

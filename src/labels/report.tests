@@ -31,6 +31,16 @@ fn read_drop(line: Str) -> Drop {
   :all_of(read_names(together, " and "))
 }
 
+fn read_stop(line: Str, activity: Str) -> Stop? {
+  if line == "  no one removal stops {activity}" { return Stop { features: [], services: [] } }
+  names = read_names(try line.strip_prefix("  to stop {activity}, remove "), " or ")
+  count = names.find_where(name => name.starts_with("service ")) else names.size
+  Stop {
+    features: names[..count],
+    services: names[count..].map(name => copy name.trim_prefix("service ")),
+  }
+}
+
 fn read_removals(lines: [Text]) -> List<Removal> {
   var removals = List<Removal>()
   for at, line in lines {
@@ -39,6 +49,10 @@ fn read_removals(lines: [Text]) -> List<Removal> {
       removals.push(Removal { topic, drop: read_drop(lines[at + 1]), unlinking: [] })
     } else if line.strip_prefix("  to unlink it, remove ") is some(names) {
       removals[removals.size - 1].unlinking = read_names(names, " or ")
+    } else if read_stop(line, "sharing") is some(stop) {
+      removals[removals.size - 1].stop_sharing = stop
+    } else if read_stop(line, "tracking") is some(stop) {
+      removals[removals.size - 1].stop_tracking = stop
     }
   }
 
