@@ -79,14 +79,19 @@ def declarations(label):
         if line.startswith("  Type"):
             data_type = line.strip()
         elif line.startswith("    Purpose"):
-            purpose, linkage = line.strip().split(", ")
-            declared.append({"data_type": data_type, "purpose": purpose, "linked": linkage == "linked"})
+            purpose, linkage, *marks = line.strip().split(", ")
+            declaration = {"data_type": data_type, "purpose": purpose, "linked": linkage == "linked"}
+            declared.append(declaration | dict.fromkeys(marks, True))
     return declared
 
 
-def forty_brands():
+def forty_brands(store_asks):
     rng = random.Random(1)
     app, store, services = large_app(rng)
+    if store_asks:
+        store |= {"asks_sharing": True, "tracking_purposes": list(store["purposes"])[:4]}
+        for i, name in enumerate(services):
+            app["modules"][name]["third_party"] = i % 5 > 0
     brands = [
         {
             "name": f"Brand{i}",
@@ -95,12 +100,17 @@ def forty_brands():
         }
         for i in range(BRANDS)
     ]
-    files = [save("app", app), save("store", store)] + [save(b["name"], b) for b in brands]
+    files = [save("third parties" if store_asks else "app", app), save("store", store)] + [save(b["name"], b) for b in brands]
     labels = [declarations(label) for label in run(0, "label", *files).split("\n\n")]
     total = sum(map(len, labels))
     assert len(labels) == BRANDS and all(labels)
     assert run(1, "check", *files).count("  missing: ") == total
-    assert run(0, "drops", *files).count("  to drop it, remove ") == total
+    drops = run(0, "drops", *files)
+    assert drops.count("  to drop it, remove ") == total
+    for mark, activity in [("shared", "sharing"), ("tracking", "tracking")]:
+        marked = sum(mark in declaration for label in labels for declaration in label)
+        assert (marked > 0) == store_asks
+        assert drops.count(f"to stop {activity}, ") + drops.count(f"no one removal stops {activity}") == marked
     assert run(0, "trace", *files).count("(Store)") == BRANDS
 
     for brand, label in zip(brands, labels):
@@ -122,6 +132,12 @@ def long_chain():
     label = run(0, "label", *files)
     assert "Ads, linked" in label and label.count(" sends place to ") == 2 * CHAIN
     assert run(0, "drops", *files).endswith("to drop it, remove relay\n")
+
+    modules[f"m{CHAIN}"]["third_party"] = True
+    files[:2] = save("tracking chain", app), save("store", store | {"asks_sharing": True, "tracking_purposes": ["Ads"]})
+    label = run(0, "label", *files)
+    assert "Ads, linked, shared, tracking" in label and label.count(" sends place to ") == 5 * CHAIN
+    assert run(0, "drops", *files).endswith("to stop tracking, remove relay\n")
 
 
 def long_chain_of_joins():
@@ -163,7 +179,8 @@ def lost_output():
 
 with tempfile.TemporaryDirectory() as scratch:
     os.chdir(scratch)
-    forty_brands()
+    forty_brands(store_asks=False)
+    forty_brands(store_asks=True)
     long_chain()
     long_chain_of_joins()
     lost_output()

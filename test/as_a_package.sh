@@ -17,7 +17,7 @@ import agency/privacy { App, Brand, Combination, Declaration, Kind, Labeler, Mod
 fn main() {
   var app = App { data: Map.of_pairs([("id", Kind.identifier), ("place", :plain)]), modules: Map() }
   app.features["finder"] = ["gps"]
-  app.modules["maps"] = Module { runs: :outside, purposes: ["ads"] }
+  app.modules["maps"] = Module { runs: :outside, third_party: true, purposes: ["ads"] }
   app.modules["gps"] = Module {
     runs: :phone,
     collects: ["id", "place"],
@@ -30,6 +30,8 @@ fn main() {
     data_types: Map.of_pairs([("Location", ["place"])]),
     purposes: Map.of_pairs([("Ads", ["ads"])]),
     exempt_data: ["id"],
+    asks_sharing: true,
+    tracking_purposes: ["Ads"],
   }
 
   var brand = Brand { name: "Bakery", features: ["finder"], services: ["maps"] }
@@ -38,11 +40,16 @@ fn main() {
   labeler = Labeler(app, store)
   for topic, disclosure in labeler.label(brand) {
     Console.print("{topic.data_type} {topic.purpose} {disclosure.is_linked()}")
+    if disclosure.shared is some(shared) { Console.print("shared with {shared.place.module}") }
+    if disclosure.tracking is some(tracking) {
+      Console.print("tracked by {tracking.link.spread.start.data}")
+    }
   }
 
   for finding in labeler.check(brand).findings { Console.print("{finding.problem}") }
   for removal in labeler.removals(brand) {
     if removal.drop is :any_of(features) { Console.print(features.join(" ")) }
+    if removal.stop_tracking is some(stop) { Console.print("stop {stop.services.join(" ")}") }
   }
 
   Console.print(labeler.fates(brand)["place"].services.join(" "))
@@ -56,8 +63,13 @@ if grep warning: checked; then exit 1; fi
 stet run > answers
 diff - answers <<'END'
 Location Ads true
+shared with maps
+tracked by id
 missing_link
+missing_sharing
+missing_tracking
 finder
+stop maps
 maps
 END
 
