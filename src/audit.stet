@@ -49,7 +49,7 @@ pub fn findings(label: Label, store: Store, declared: [Declaration]) -> List<Fin
     prove if not result.is_empty() { is_true(label, store, declared, result[0]) }
   }
 
-  by_topic = declared.group_by(declaration => declaration.topic())
+  by_topic = grouped(declared)
   topics = label.keys() + by_topic.keys().filter(topic => not label.has(topic))
   var found = List<Finding>()
   prove topics.all_distinct(topic => topic)
@@ -60,7 +60,6 @@ pub fn findings(label: Label, store: Store, declared: [Declaration]) -> List<Fin
         == (topics[..at].has(finding.topic) and is_true(label, store, declared, finding))
     }
 
-    prove (by_topic.get(topic) else []).size == times_declared(declared, topic)
     problems = problems_with(label, store, topic, by_topic.get(topic) else [])
     prove every problem: Problem {
       problems.has(problem) == is_true(label, store, declared, Finding { topic, problem })
@@ -72,6 +71,21 @@ pub fn findings(label: Label, store: Store, declared: [Declaration]) -> List<Fin
   found
 }
 
+// The group has the declarations of this topic, and no others.
+spec fn is_group_of(group: [Declaration], declared: [Declaration], topic: Topic) -> Bool {
+  opaque
+  group.size == times_declared(declared, topic) and every each: Declaration {
+    group.has(each) == (declared.has(each) and is_about(each, topic))
+  }
+}
+
+fn grouped(declared: [Declaration]) -> Map<Topic, List<Declaration>> {
+  claim every topic: Topic { is_group_of(result.get(topic) else [], declared, topic) }
+  claim every _, group in result { group.size > 0 }
+
+  declared.group_by(declaration => declaration.topic())
+}
+
 // `declared` has only the declarations of this topic.
 fn problems_with(
   label: Label,
@@ -79,7 +93,16 @@ fn problems_with(
   topic: Topic,
   declared: [Declaration],
 ) -> List<Problem> {
+  proved require label.has(topic) or declared.size > 0
+
   claim result.all_distinct(problem => problem)
+  claim every all: List<Declaration> {
+    if is_group_of(declared, all, topic) {
+      every problem: Problem {
+        result.has(problem) == is_true(label, store, all, Finding { topic, problem })
+      }
+    }
+  }
 
   var problems = List<Problem>()
   if label.get(topic) is some(disclosure) {

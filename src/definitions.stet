@@ -74,10 +74,8 @@ pub fn Store.validate(self, app: App) fails Invalid {
     fail invalid("purpose '{purpose}' isn't one that any service has")
   }
 
-  for purpose in @tracking_purposes {
-    if not @purposes.has(purpose) {
-      fail invalid("tracking purpose '{purpose}' isn't one of the store's purposes")
-    }
+  if @tracking_purposes.first_where(purpose => not @purposes.has(purpose)) is some(purpose) {
+    fail invalid("tracking purpose '{purpose}' isn't one of the store's purposes")
   }
 
   for data, _ in app.data { validate_cover("data", data, @data_types, @exempt_data) }

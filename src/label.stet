@@ -85,6 +85,8 @@ pub fn derive(traced: Trace, store: Store) -> Label {
     invariant every listed, disclosure in label {
       places.get(listed) == disclosure.place
         and disclosure.is_linked() == traced.is_linked(disclosure.place)
+        and disclosure.has(:shared) == shared.has(listed)
+        and disclosure.has(:tracking) == tracking.has(listed)
     }
 
     place = places[topic]

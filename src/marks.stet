@@ -26,8 +26,20 @@ pub fn marked(traced: Trace, store: Store, mark: Mark) -> Map<Topic, Place> {
 
   var nearest = Map<Topic, Place>()
   if not store.asks(mark) { return nearest }
-  for place in traced.places() {
-    for topic in marked_at(traced, store, place, mark) {
+  places = traced.places()
+  for at, place in places {
+    invariant every done in places[..at] {
+      every topic: Topic {
+        if earns_mark(traced, store, done, topic, mark) { nearest.has(topic) }
+      }
+    }
+
+    spec before = nearest
+    topics = marked_at(traced, store, place, mark)
+    for index, topic in topics {
+      invariant every done in topics[..index] { nearest.has(done) }
+      invariant every kept, _ in before { nearest.has(kept) }
+
       if not nearest.has(topic) { nearest[topic] = place }
     }
   }

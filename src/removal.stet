@@ -135,17 +135,27 @@ fn topics_of(traced: Trace, store: Store) -> Map<Topic, Bool> {
   Map.of_pairs(grounds(traced, store).map((topic, place) => (topic, traced.is_linked(place))))
 }
 
-fn outline(traced: Trace, store: Store) -> Outline {
+fn marked_topics(traced: Trace, store: Store, mark: Mark) -> Set<Topic> {
   claim every edition: Edition {
-    if edition.is_traced_by(traced) { is_outline_of(result, edition, store) }
+    if edition.is_traced_by(traced) {
+      every topic: Topic { result.has(topic) == edition.marks(store, topic, mark) }
+    }
   } by {
     a_trace_is_exact(edition, traced)
   }
 
+  Set.of(marked(traced, store, mark).keys())
+}
+
+fn outline(traced: Trace, store: Store) -> Outline {
+  claim every edition: Edition {
+    if edition.is_traced_by(traced) { is_outline_of(result, edition, store) }
+  }
+
   Outline {
     topics: topics_of(traced, store),
-    shared: Set.of(marked(traced, store, :shared).keys()),
-    tracking: Set.of(marked(traced, store, :tracking).keys()),
+    shared: marked_topics(traced, store, :shared),
+    tracking: marked_topics(traced, store, :tracking),
   }
 }
 
