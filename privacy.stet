@@ -11,7 +11,7 @@ import ./src/hops
 import ./src/label { derive }
 import ./src/proved
 import ./src/reach
-import ./src/removal { is_right, removals }
+import ./src/removal { is_right, is_right_stop, removals }
 import ./src/trace as tracing { Trace, is_real_path, trace }
 
 // What a caller describes, and a mistake in it.
@@ -228,5 +228,73 @@ pub proof fn taking_the_advice_works(
     }
     :all_of(named) => more_modules_disclose_more(after, before.without(named), labeler.store)
     :unavoidable => {}
+  }
+}
+
+// Nor are they left sharing or tracking, if they take the advice to stop that.
+pub proof fn taking_the_advice_to_stop_works(
+  labeler: Labeler,
+  brand: Brand,
+  removal: Removal,
+  mark: Mark,
+  stop: Stop,
+  smaller: Brand,
+) {
+  require labeler.removals(brand) returns advice and advice.has(removal)
+  require match mark {
+    :shared => removal.stop_sharing == stop
+    :tracking => removal.stop_tracking == stop
+  }
+
+  require every feature in smaller.features { brand.features.has(feature) }
+  require every service in smaller.services { brand.services.has(service) }
+  require (any feature in stop.features { not smaller.features.has(feature) })
+    or any service in stop.services { not smaller.services.has(service) }
+
+  claim not (labeler.label(smaller).get(removal.topic) is some(disclosure) and disclosure.has(mark))
+
+  before = Edition.of(labeler.app, brand)
+  after = Edition.of(labeler.app, smaller)
+  prove is_right(removal, before, labeler.store)
+  prove is_right_stop(stop, before, labeler.store, removal.topic, mark)
+  if stop.features.first_where(feature => not smaller.features.has(feature)) is some(gone) {
+    prove not before.without([gone]).marks(labeler.store, removal.topic, mark)
+    more_modules_disclose_more(after, before.without([gone]), labeler.store)
+  } else if stop.services.first_where(service => not smaller.services.has(service)) is some(gone) {
+    prove not before.without_service(gone).marks(labeler.store, removal.topic, mark)
+    more_modules_disclose_more(after, before.without_service(gone), labeler.store)
+  }
+
+  prove not after.marks(labeler.store, removal.topic, mark)
+}
+
+// A client who passes the check hasn't kept quiet about data that gets to another company, or
+// that's tied to a person there for a tracking purpose.
+pub proof fn passing_hides_no_third_party(
+  labeler: Labeler,
+  brand: Brand,
+  place: Place,
+  topic: Topic,
+) {
+  spec edition = Edition.of(labeler.app, brand)
+  spec store = labeler.store
+
+  require labeler.check(brand) returns checked and checked.findings.is_empty()
+  require labeler.app.modules.get(place.module) is some(service) and service.third_party == true
+  require edition.holds(place) and store.calls_for(labeler.app, place, topic)
+
+  claim any declaration in brand.declared.get(store.name) else [] {
+    declaration.data_type == topic.data_type
+      and declaration.purpose == topic.purpose
+      and (if store.asks_sharing { declaration.shared })
+      and if store.tracking_purposes.has(topic.purpose) and edition.is_linked(place) {
+        declaration.tracking
+      }
+  }
+
+  prove edition.discloses(store, topic)
+  prove if store.asks_sharing { edition.marks(store, topic, :shared) }
+  prove if store.tracking_purposes.has(topic.purpose) and edition.is_linked(place) {
+    edition.marks(store, topic, :tracking)
   }
 }

@@ -154,7 +154,7 @@ proof fn is_linked_agrees(edition: Edition, traced: Trace, place: Place) {
   }
 }
 
-// Turning modules on never takes a disclosure or a link away.
+// Turning modules on never takes a disclosure, a link or a mark away.
 pub proof fn more_modules_disclose_more(small: Edition, large: Edition, store: Store) {
   require identical(small.app, large.app)
   require every name: Text {
@@ -167,6 +167,12 @@ pub proof fn more_modules_disclose_more(small: Edition, large: Edition, store: S
 
   claim every topic: Topic {
     if small.discloses_linked(store, topic) { large.discloses_linked(store, topic) }
+  }
+
+  claim every topic: Topic {
+    every mark: Mark {
+      if small.marks(store, topic, mark) { large.marks(store, topic, mark) }
+    }
   }
 
   // A path in the small edition is also one in the large.

@@ -56,7 +56,7 @@ spec fn is_unavoidable(edition: Edition, store: Store, topic: Topic) -> Bool {
 
 // There's advice just if the topic has the mark, and it names just the removals that would end
 // that.
-spec fn is_right_stop(
+pub spec fn is_right_stop(
   advice: Stop?,
   edition: Edition,
   store: Store,
