@@ -2,7 +2,8 @@
 
 A library in Stet, with a small command. It follows data through the modules that each brand of an
 app enables, derives that brand's privacy label with a path for every disclosure, checks what the
-client declared, and names the features whose removal would drop a disclosure.
+client declared, and names the features whose removal would drop a disclosure. Where a store asks, it
+also says what's shared with other companies and what's used to track people.
 
 ## Run it
 
@@ -12,9 +13,9 @@ client declared, and names the features whose removal would drop a disclosure.
 
 | Command | Prints, for each brand |
 |-|-|
-| `label` | each data type and purpose, whether it's linked to a person, and the path behind it |
-| `check` | declarations that are missing, needless or repeated, and links that are missing or needless |
-| `drops` | the features to remove to drop each disclosure, or to end its link |
+| `label` | each data type and purpose, whether it's linked to a person, shared or tracking, and the paths behind that |
+| `check` | declarations that are missing, needless or repeated, and links, sharing and tracking that are missing or needless |
+| `drops` | the features to remove to drop each disclosure, or to end its link, and the features or services to remove to stop its sharing or tracking |
 | `trace` | whether each kind of data leaves the phone, and where it's linked |
 
 The exit code is 0, or 1 if `check` found something, 2 for bad input and 3 if output was lost.
@@ -36,6 +37,7 @@ and `features`, which each list the modules that they turn on. A module has:
 | `runs` | `phone`, or `outside` for a service |
 | `always_on` | true if every brand has it |
 | `purposes` | what a service uses all of its data for |
+| `third_party` | true if a service is another company, using the data for itself, and false if it isn't |
 | `collects` | the data that a module on the phone gathers |
 | `combines` | groups of `data` that it joins. A group's `makes` names new data that's made from it. If that's an identifier, it's joined to its parts |
 | `sends` | messages, each with its `data` and the module that it goes `to`. A message is joined at its receiver: if any of its data is linked there, all of it is. `unlinked_by` names a step that removes the link, and such a message joins nothing |
@@ -58,6 +60,39 @@ example is made up, and isn't any real store's rules.
 **A brand** ([example](examples/brands/pharmacy.json)) has a `name`, its `features`, its outside
 `services`, and what the client `declared`, under each store's name.
 
+## Sharing and tracking
+
+A store asks about sharing with `asks_sharing`, and about tracking by listing any of its own purposes
+in `tracking_purposes`. If it asks either, every service in the app has to say `third_party`. A
+declaration's `shared` and `tracking` are false if they're left out, and ignored if the store doesn't
+ask. These lines are from the app, the store and the brand in [examples/tracking](examples/tracking):
+
+    "network": {"runs": "outside", "third_party": true, "purposes": ["ads"]}
+
+    "asks_sharing": true,
+    "tracking_purposes": ["Ads"]
+
+    {"data_type": "Location", "purpose": "Ads", "linked": true, "shared": true, "tracking": true}
+
+A disclosure is *shared* if any service that calls for it is a third party, linked or not. It's
+*tracking* if its purpose is a tracking purpose, and its data is linked in a third party that calls for
+it. Being linked in one service and shared with another isn't enough. `label` prints, in part:
+
+    B (S)
+      Location
+        Ads, linked, shared, tracking
+          shared: gps collects position; gps sends position to backend; backend sends position to network
+          tracking: gps collects position; gps sends position to backend; backend sends position to network
+          tracking link: login collects account_id; login sends account_id to backend; backend joins account_id to position; backend sends position to network
+      Used to track: Location
+
+And `drops` adds:
+
+    to stop sharing, remove finder or service network
+    to stop tracking, remove accounts or finder or service network
+
+We go by a third party's stated purposes, and can't know what it really does with the data.
+
 ## The library
 
 Add it to your project with `stet add DIR agency/privacy`, where DIR is this folder. Start from
@@ -73,6 +108,9 @@ uses no files. Build an `App`, a `Store` and a `Brand` as records, or read them 
       labeler.check(json.decode_strict<Brand>(brand_json)).findings.is_empty()
     }
 
+A `Disclosure` has its evidence in `shared` and `tracking`, and a `Removal` has its advice in
+`stop_sharing` and `stop_tracking`. Each is none where it doesn't apply.
+
 ## What's proved
 
 These hold of what `Labeler` returns, for every app, store and brand:
@@ -85,20 +123,27 @@ These hold of what `Labeler` returns, for every app, store and brand:
   is. The parts of an identifier are linked where it's made. A disclosure is linked exactly when its
   data is linked in a service that calls for it, and then it has a real chain of steps from an
   identifier.
+- **Sharing and tracking.** A disclosure is marked exactly when the store asks and the rules above
+  say so. Each mark has a real path through enabled modules to a third party that calls for it, and
+  tracking has a real chain from an identifier to the same data there.
 - **`check`.** A brand passes exactly when what it declared to this store has each line of its label
-  once, with the right link, and nothing else. Otherwise the findings are exactly the differences
-  and the repeats, each listed once.
+  once, with the right link, the right sharing and tracking where the store asks, and nothing else.
+  Otherwise the findings are exactly the differences and the repeats, each listed once.
 - **`drops`.** Each disclosure gets its advice once. That names exactly the features that would each
   drop it alone, and exactly those that would each keep it but end its link. If no one feature drops
   it, the advice is a set that does, with none to spare, or that it stays with no features, and then
   it does. A brand that takes the advice to drop a disclosure gets a label without it.
+  If it's shared or tracking, the advice also names exactly the brand's features and services that
+  would each stop that alone, and a brand that removes one of them gets a label without that mark.
 - **`trace`.** Each kind of data that's held is listed with exactly the services that hold it, and
   exactly the modules where it's linked.
 - **Refusals.** An app, a store or a brand is refused exactly when it breaks one of the rules in its
   `is_valid`. So none gets an answer with an unknown module, feature, service or kind of data in the
   app or the brand, an identifier anywhere in an unlinked message, a send or a combination of data
   that its module can never hold, data or a purpose that the store neither covers nor exempts, or one
-  that the store names and the app lacks.
+  that the store names and the app lacks. Nor does one with `third_party` on a phone module, or a
+  tracking purpose that isn't the store's. The one other refusal is of a service that doesn't say
+  `third_party`, if the store asks either question.
 
 A label is a map keyed by data type and purpose, so it can't list a pair twice.
 
@@ -110,7 +155,7 @@ A label is a map keyed by data type and purpose, so it can't list a pair twice.
   ought never to miss, such as of a topic's place in the store's order, are checked at run time.
 - They rest on definitions: of a step in [src/hops.stet](src/hops.stet), of what a store asks for in
   [src/definitions.stet](src/definitions.stet), and of paths and links in
-  [src/edition.stet](src/edition.stet). To test those, links, labels, advice and refused apps are
+  [src/edition.stet](src/edition.stet). To test those, links, labels, marks, advice and refused apps are
   compared with a slow, separate model on random apps.
 
 ## What's only tested
@@ -120,7 +165,8 @@ A label is a map keyed by data type and purpose, so it can't list a pair twice.
 - The order of labels, findings and advice, that a path is a shortest one and goes to the nearest
   service, and that a line of `drops` or `trace` repeats no name.
 - Speed. For forty brands of an app with 330 modules, `drops` takes about 2 seconds, and the other
-  commands under a tenth of one. test/agency.py prints those times, and sets no limit on them.
+  commands under a tenth of one. If the store asks about sharing and tracking, it's about 3 seconds,
+  and a tenth. test/agency.py prints those times, and sets no limit on them.
   Time grows with the square of a message's size, and for `drops`, of the number of features. With
   60 features, and 80 kinds of data in a message to each of 30 services, `drops` takes 2 seconds a brand.
 
