@@ -9,6 +9,7 @@ import ./src/edition { Edition, a_trace_is_exact, more_modules_disclose_more }
 import ./src/fate { fates }
 import ./src/hops
 import ./src/label { derive }
+import ./src/marks { earns_mark }
 import ./src/proved
 import ./src/reach
 import ./src/removal { is_right, is_right_stop, removals }
@@ -155,6 +156,14 @@ pub fn Labeler.label(self, brand: Brand) -> Label fails Invalid {
     }
   }
 
+  // The paths call for a mark just if some place in the trace earns it.
+  prove every topic: Topic {
+    every mark: Mark {
+      edition.marks(@store, topic, mark)
+        == any place: Place { earns_mark(traced, @store, place, topic, mark) }
+    }
+  }
+
   derive(traced, @store)
 }
 
@@ -229,6 +238,8 @@ pub proof fn taking_the_advice_works(
     :all_of(named) => more_modules_disclose_more(after, before.without(named), labeler.store)
     :unavoidable => {}
   }
+
+  prove not after.discloses(labeler.store, removal.topic)
 }
 
 // Nor are they left sharing or tracking, if they take the advice to stop that.
@@ -255,7 +266,8 @@ pub proof fn taking_the_advice_to_stop_works(
 
   before = Edition.of(labeler.app, brand)
   after = Edition.of(labeler.app, smaller)
-  prove is_right(removal, before, labeler.store)
+
+  // The one removal stops it, and the smaller brand has no module that could bring it back.
   prove is_right_stop(stop, before, labeler.store, removal.topic, mark)
   if stop.features.first_where(feature => not smaller.features.has(feature)) is some(gone) {
     prove not before.without([gone]).marks(labeler.store, removal.topic, mark)
@@ -264,8 +276,6 @@ pub proof fn taking_the_advice_to_stop_works(
     prove not before.without_service(gone).marks(labeler.store, removal.topic, mark)
     more_modules_disclose_more(after, before.without_service(gone), labeler.store)
   }
-
-  prove not after.marks(labeler.store, removal.topic, mark)
 }
 
 // A client who passes the check hasn't kept quiet about data that gets to another company, or

@@ -341,6 +341,8 @@ fn joint_drop(app: App, store: Store, brand: Brand, topic: Topic) -> Drop {
   }
 
   var kept = List<Text>(), removed = List<Text>()
+
+  // Keeping no features is the same as removing them all.
   proof more_modules_disclose_more(
     Edition { ..edition, features: kept },
     edition.without(edition.features),
@@ -352,6 +354,8 @@ fn joint_drop(app: App, store: Store, brand: Brand, topic: Topic) -> Drop {
     invariant not Edition { ..edition, features: kept }.discloses(store, topic)
     invariant every other in kept { features[..at].has(other) and not removed.has(other) }
     invariant every other in removed { features[..at].has(other) }
+
+    // This is why none of them can be spared.
     invariant every other in removed {
       Edition { ..edition, features: kept + [other] }.discloses(store, topic)
     }
