@@ -138,12 +138,12 @@ These hold of what `Labeler` returns, for every app, store and brand:
 - **`trace`.** Each kind of data that's held is listed with exactly the services that hold it, and
   exactly the modules where it's linked.
 - **Refusals.** An app, a store or a brand is refused exactly when it breaks one of the rules in its
-  `is_valid`. So none gets an answer with an unknown module, feature, service or kind of data in the
-  app or the brand, an identifier anywhere in an unlinked message, a send or a combination of data
-  that its module can never hold, data or a purpose that the store neither covers nor exempts, or one
-  that the store names and the app lacks. Nor does one with `third_party` on a phone module, or a
-  tracking purpose that isn't the store's. The one other refusal is of a service that doesn't say
-  `third_party`, if the store asks either question.
+  `is_valid`, or the store asks about sharing or tracking and a service doesn't say `third_party`.
+  So none gets an answer with an unknown module, feature, service or kind of data in the app or the
+  brand, an identifier anywhere in an unlinked message, a send or a combination of data that its
+  module can never hold, data or a purpose that the store neither covers nor exempts, or one that
+  the store names and the app lacks. Nor does one with `third_party` on a phone module, or a
+  tracking purpose that isn't the store's.
 
 A label is a map keyed by data type and purpose, so it can't list a pair twice.
 
@@ -166,9 +166,10 @@ A label is a map keyed by data type and purpose, so it can't list a pair twice.
   service, and that a line of `drops` or `trace` repeats no name.
 - Speed. For forty brands of an app with 330 modules, `drops` takes about 2 seconds, and the other
   commands under a tenth of one. If the store asks about sharing and tracking, it's about 3 seconds,
-  and a tenth. test/agency.py prints those times, and sets no limit on them.
-  Time grows with the square of a message's size, and for `drops`, of the number of features. With
-  60 features, and 80 kinds of data in a message to each of 30 services, `drops` takes 2 seconds a brand.
+  and a tenth. test/agency.py prints those times, and sets no limit on them. Time grows with the
+  square of a message's size, and for `drops`, of the number of features. With 60 features, and 80
+  kinds of data in a message to each of 30 services, `drops` takes 2 seconds a brand. If anything is
+  shared or tracking, it also follows the data once more for each of the brand's services.
 
 Nothing can check that the description matches what the app really does. A forgotten `collects` is
 caught only if nothing else could bring that data to the module, and the module sends or combines it.
