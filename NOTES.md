@@ -1,5 +1,14 @@
 # Notes
 
+## Open question
+Is it right that `drops` sometimes departs from "just as if the brand had listed the service"? A listed
+service stays when a feature is removed, and a brought one goes with the last feature that brings it.
+So advice for a brand that listed it can leave out a feature that works, or say that a disclosure stays
+with no features when it doesn't. Rules 7 and 11 outrank the ticket, so there `drops` says what really
+happens when the brand's own file is edited. Say that coupons brings metrics, and a brand has coupons
+and no services. Product Interaction gets "to drop it, remove coupons", and not "it stays even with no
+features". Wherever the advice for the brand that lists it is also right for this one, it's the same.
+
 ## Rules that must always hold
 1. Every disclosure comes with a real path through enabled modules.
 2. Nothing that leaves the phone is left off the label, unless the store exempts it.
@@ -23,6 +32,10 @@
     feature or service of the brand is left out.
 12. No store that asks about sharing or tracking gets an answer unless every service says
     `third_party`. No phone module may say it, and a tracking purpose has to be one of the store's.
+13. A brand's label and findings are the same whether it lists a service that one of its features
+    brings, or leaves it out.
+14. A service contributes nothing unless it's always on, the brand lists it, or one of the brand's
+    features brings it.
 
 ## Other rules
 - A label has only what reaches an outside service, and says whether it's linked there. Data that
@@ -45,7 +58,8 @@
 - Unlinked data is linked again if it's later joined to linked data.
 - A message with an identifier in it can't be `unlinked_by` anything, not even hashing.
 - Services may combine data and send it on, to each other or to the phone. They can't collect.
-- A module stays on while any of the brand's features has it. Features don't turn on services.
+- A module or a service stays on while any of the brand's features has it. A service that's on for
+  several reasons counts once. A brand can't list a phone module in its `services`.
 - These slips could hide a disclosure, and are refused: unknown fields, unknown names, a phone
   module that nothing turns on, a service with no purpose, and data or a purpose that the store
   doesn't either cover or exempt. One bad file stops the whole command, and one slip is named.
@@ -65,4 +79,5 @@
 - A disclosure's findings come in this order: links, sharing, tracking, `repeated`. Each is listed
   once, if any of its declarations is wrong in that way.
 - To stop sharing or tracking, `drops` tries only single removals. It names features and then services,
-  each once, in the brand's order. A service that's always on is never named, even if the brand lists it.
+  each once, in the brand's order. A service that's always on, or that one of the brand's features
+  brings, is never named, even if the brand lists it, since taking it off the list wouldn't turn it off.
