@@ -8,7 +8,7 @@ import ./trace { holdings, is_real_path }
 pub data App {
   data: Map<Text, Kind>,
   modules: Map<Text, Module>,
-  features: Map<Text, List<Text>> = Map(),  // The modules that each feature turns on.
+  features: Map<Text, List<Text>> = Map(),  // The modules and services that each one turns on.
 }
 
 // An identifier says by itself who a person is, as an account's number or a device's id does.
@@ -80,16 +80,12 @@ spec fn App.supplies(self, module: Text, names: [Text]) -> Bool {
 
 spec fn App.is_well_formed(self) -> Bool {
   (every _, names in @features {
-    every name in names { @runs_on_phone(name) }
+    every name in names { @modules.has(name) }
   })
     and every name, module in @modules {
       (module.runs is :outside or module.always_on or @is_in_a_feature(name))
         and @is_valid_module(name, module)
     }
-}
-
-spec fn App.runs_on_phone(self, name: Text) -> Bool {
-  @modules.get(name) is some(module) and module.runs is :phone
 }
 
 spec fn App.is_in_a_feature(self, name: Text) -> Bool {
@@ -177,7 +173,7 @@ fn App.validate_form(self) fails Invalid {
 
   var in_features = Set<Text>()
   for feature, names in @features {
-    invariant every name in in_features { @runs_on_phone(name) and @is_in_a_feature(name) }
+    invariant every name in in_features { @modules.has(name) and @is_in_a_feature(name) }
     invariant every done, listed in @features {
       _rest.has(done) or every name in listed { in_features.has(name) }
     }
@@ -190,10 +186,6 @@ fn App.validate_form(self) fails Invalid {
 
       if not @modules.has(name) {
         fail invalid("feature '{feature}' has unknown module '{name}'")
-      }
-
-      if @is_service(name) {
-        fail invalid("feature '{feature}' has the service '{name}', which only a brand can turn on")
       }
 
       in_features.add(name)

@@ -26,10 +26,11 @@ test "a misspelled name is refused" {
     == "module 'banners' names unknown data 'x'"
 }
 
-test "every module on the phone can be turned on, and a feature has no services" {
+test "every module on the phone can be turned on, and a feature may bring a service" {
   expect refusal(`["scanner"]`, `[]`) == "module 'scanner' is in no feature, and isn't always on"
-  expect refusal(`["scanner"]`, `["scanner", "maps"]`)
-    == "feature 'coupons' has the service 'maps', which only a brand can turn on"
+  expect refusal(`["scanner"]`, `["scanner", "maps"]`) == "accepted"
+  expect refusal(`["scanner"]`, `["maps"]`)
+    == "module 'scanner' is in no feature, and isn't always on"
 }
 
 test "only the phone collects, and only services have purposes" {

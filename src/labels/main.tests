@@ -776,3 +776,113 @@ test "drops speaks only of what the store asks, and trace of neither" with scena
     expect answered("trace") == answered("trace", store: store_asking(false, []))
   })
 }
+
+// The example app, in which both of the features that have gps bring maps.
+fn maps_app() -> App {
+  var app = samples.app()
+  for feature in ["store_finder", "delivery"] { app.features[feature].push("maps") }
+  app
+}
+
+fn bakery() -> Brand { json.decode_strict<Brand>(samples.bakery_json) }
+
+fn pharmacy() -> Brand { json.decode_strict<Brand>(samples.pharmacy_json) }
+
+data Results {
+  label: CommandResult,
+  check: CommandResult,
+  drops: CommandResult,
+  trace: CommandResult,
+}
+
+fn run_all(app: App, brand: Brand) -> Results {
+  store = samples.store()
+  Results {
+    label: run_on("label", app, store, brand),
+    check: run_on("check", app, store, brand),
+    drops: run_on("drops", app, store, brand),
+    trace: run_on("trace", app, store, brand),
+  }
+}
+
+test "a brand has the service that its feature brings" with scenarios {
+  with_examples(() => {
+    before = run_all(samples.app(), pharmacy())
+    after = run_all(maps_app(), pharmacy())
+    expect after.label.stdout.contains("  Precise Location\n    App Functionality, not linked\n")
+    expect after.check.exit_code == 1
+    expect after.check.stdout.lines()[1..3] == [
+      "  missing: Precise Location for App Functionality",
+      "    path: gps collects position; gps sends position to maps",
+    ]
+    expect after.check.stdout.lines()[3..] == before.check.stdout.lines()[1..]
+    expect after.drops.stdout.contains(
+      "  Precise Location for App Functionality\n    to drop it, remove delivery\n"
+    )
+    expect after.trace.stdout.lines().has("  position: held outside by maps; never linked")
+  })
+}
+
+test "a brand may list a service that its feature brings, or leave it out" with scenarios {
+  with_examples(() => {
+    before = run_all(samples.app(), bakery())
+    expect before.check.exit_code == 0
+    expect run_all(maps_app(), bakery()) == before
+    expect run_all(maps_app(), Brand { ..bakery(), services: [] }) == before
+  })
+}
+
+test "a service counts once, however many reasons it has to be on" with scenarios {
+  with_examples(() => {
+    brand = samples.brand(["store_finder", "delivery"])
+    both = run_all(maps_app(), brand)
+    expect both.label.stdout.count("Precise Location") == 1
+    expect both.trace.stdout.count("maps") == 1
+    expect both.drops.stdout.lines()[1..3] == [
+      "  Precise Location for App Functionality",
+      "    to drop it, remove store_finder and delivery together",
+    ]
+    var app = maps_app()
+    app.modules["maps"].always_on = true
+    app.features["delivery"].push("maps")
+    expect run_all(app, Brand { ..brand, services: ["maps"] }) == both
+  })
+}
+
+test "a feature that the brand lacks brings nothing, but the brand may list its service"
+    with scenarios {
+  with_examples(() => {
+    var app = samples.app()
+    app.features["store_finder"].push("maps")
+    unlisted = run_all(app, pharmacy())
+    expect unlisted == run_all(samples.app(), pharmacy())
+    expect unlisted.trace.stdout.lines().has("  position: stays on the phone; never linked")
+    expect run_all(app, Brand { ..pharmacy(), services: ["metrics", "maps"] })
+      == run_all(maps_app(), pharmacy())
+  })
+}
+
+test "third parties that a feature brings make a disclosure shared and tracking" with scenarios {
+  with_examples(() => {
+    var app = samples.tracking_app()
+    app.modules["backend"].sends.push(Send { data: ["position"], to: "broker" })
+    app.modules["broker"] = Module { runs: :outside, third_party: true, purposes: ["ads"] }
+    app.features["finder"] = ["gps", "network", "broker"]
+    brand = Brand { ..samples.tracking_brand(), services: [] }
+    expect headlines(answered("label", app, brand: brand))[0] == "Ads, linked, shared, tracking"
+    expect answered("check", app, brand: brand) == "B (S)\n  The declarations match the label.\n"
+  })
+}
+
+test "a feature can't bring an unknown service, nor a brand list a phone module" with scenarios {
+  with_examples(() => {
+    var app = samples.app()
+    app.features["store_finder"].push("map")
+    expect_refusal(app, samples.store(), "app: feature 'store_finder' has unknown module 'map'")
+    brand = samples.brand(["store_finder"], ["gps"])
+    for command in ["label", "check", "drops", "trace"] {
+      expect run_on(command, maps_app(), samples.store(), brand)
+        == refused("brand: unknown service 'gps'")
+    }
+  })
+}
