@@ -89,3 +89,12 @@ test "a store is refused just if it names what the app lacks, in any of its list
       }
   }
 }
+
+test "listing the services that its features bring changes no label, finding or fate" (seed: u64) {
+  world = model.bringing_world(seed)
+  listing = world.with_services_listed().brand
+  answers = Labeler(world.app, world.store)
+  expect answers.label(world.brand).entry_list() == answers.label(listing).entry_list()
+  expect answers.check(world.brand) == answers.check(listing)
+  expect answers.fates(world.brand).entry_list() == answers.fates(listing).entry_list()
+}

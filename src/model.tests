@@ -139,6 +139,25 @@ pub fn third_party_world(seed: u64) -> World {
   world.without_slips()
 }
 
+// A world whose features bring services, which the brand may or may not list too.
+pub fn bringing_world(seed: u64) -> World {
+  var rng = random.new(seed +% 2)
+  var world = if rng.below(2) == 0 { third_party_world(seed) } else { layered_world(seed) }
+  for feature in features {
+    world.app.features[feature].append(some_of(edit rng, services, 40))
+  }
+
+  world.brand.services = some_of(edit rng, services, 25)
+  world
+}
+
+// The same world, once the brand has put what its features bring at the end of its own services.
+pub fn World.with_services_listed(self) -> World {
+  brought =
+    @brand.features.flat_map(feature => @app.features[feature].filter(name => services.has(name)))
+  World { ..self, brand: Brand { ..@brand, services: @brand.services + brought } }
+}
+
 // A world with one edit to its app, which may or may not make a slip.
 pub fn world_with_edited_app(seed: u64) -> World {
   var rng = random.new(seed +% 1)
@@ -157,7 +176,7 @@ pub fn world_with_edited_app(seed: u64) -> World {
 
 // One world of each kind.
 pub fn worlds(seed: u64) -> List<World> {
-  [random_world(seed), layered_world(seed), third_party_world(seed)]
+  [random_world(seed), layered_world(seed), third_party_world(seed), bringing_world(seed)]
 }
 
 pub fn World.is_on(self, name: Text) -> Bool {

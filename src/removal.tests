@@ -127,3 +127,29 @@ test "a feature and a service of the same name are removed apart" {
   expect stop_tracking(app, ["network", "backend", "accounts"], ["backend", "network"])
     == Stop { features: ["backend", "accounts"], services: ["network"] }
 }
+
+// The advice on taps, which every brand collects, when these features bring metrics.
+fn drop_of_taps(bringing: [Text], brand: Brand) -> Drop? {
+  var app = samples.app()
+  for feature in bringing { app.features[feature].push("metrics") }
+  found = removals(app, samples.store(), brand)
+  found.first_where(removal => removal.topic.data_type == "Product Interaction")?.drop
+}
+
+test "a service goes with the last feature that brings it, unless the brand lists it" {
+  features: List<Text> = ["shop", "coupons", "ads"]
+  expect drop_of_taps(["coupons"], samples.brand(features)) == :any_of(["coupons"])
+  expect drop_of_taps(["coupons", "ads"], samples.brand(features)) == :all_of(["coupons", "ads"])
+  expect drop_of_taps(["coupons"], samples.brand(features, ["metrics"])) == :unavoidable
+}
+
+test "a service that's brought is never named, but its feature is if that turns it off" {
+  var app = samples.tracking_app()
+  app.features["ads"] = ["network"]
+  features: List<Text> = ["accounts", "finder", "ads"]
+  expect stop_tracking(app, features, []) == Stop { features, services: [] }
+  expect stop_tracking(app, features, ["network"])
+    == Stop { features: ["accounts", "finder"], services: [] }
+  expect stop_tracking(app, ["accounts", "finder"], ["network"])
+    == Stop { features: ["accounts", "finder"], services: ["network"] }
+}
