@@ -59,3 +59,18 @@ pub fn Brand.enabled_modules(self, app: App) -> Set<Text> {
 
   enabled
 }
+
+// The services that the brand has only because its features bring them.
+pub fn Brand.brought_services(self, app: App) -> List<Text> {
+  listed = Set.of(@services)
+  var brought = Set<Text>()
+  for feature in @features {
+    for name in app.features[feature] {
+      if app.is_service(name) and not app.modules[name].always_on and not listed.has(name) {
+        brought.add(name)
+      }
+    }
+  }
+
+  brought.into_list()
+}

@@ -308,7 +308,7 @@ fn removal_for(
   }
 
   cut = narrowed(traced, store, topic)
-  drop = joint_drop(cut, store, brand, topic)
+  drop = joint_drop(cut, store, brand, topic, joint_drop_if_listed(cut, store, brand, topic))
   proof a_drop_carries_over(edition, traced, cut, store, topic, drop)
   Removal { topic, drop, unlinking, stop_sharing, stop_tracking }
 }
@@ -329,9 +329,20 @@ fn stopping(without: Map<Text, Outline>, topic: Topic, mark: Mark) -> List<Text>
   without.keys().filter(name => not without[name].marks(topic, mark))
 }
 
+// The features that a joint drop would name if the brand listed the services that they bring, or
+// none if there's nothing to list. Some may be needless, since a listed service outlasts them.
+fn joint_drop_if_listed(app: App, store: Store, brand: Brand, topic: Topic) -> Set<Text> {
+  brought = brand.brought_services(app)
+  if brought.is_empty() { return Set() }
+  listing = Brand { name: brand.name, features: brand.features, services: brand.services + brought }
+  :all_of(named) = joint_drop(app, store, listing, topic, Set()) else return Set()
+  Set.of(named)
+}
+
 // Starts with no features, and puts back each one that doesn't bring the topic back. More features
 // never mean fewer disclosures, so one that's refused early would still be refused at the end.
-fn joint_drop(app: App, store: Store, brand: Brand, topic: Topic) -> Drop {
+// Those in `preferred` are tried last, so that they're the ones named if several sets would do.
+fn joint_drop(app: App, store: Store, brand: Brand, topic: Topic, preferred: Set<Text>) -> Drop {
   spec edition = Edition.of(app, brand)
 
   claim match result {
@@ -349,7 +360,7 @@ fn joint_drop(app: App, store: Store, brand: Brand, topic: Topic) -> Drop {
     store,
   )
   if topics_with(app, store, brand, kept).has(topic) { return :unavoidable }
-  features = Set.of(brand.features).keys()
+  features = Set.of(brand.features.sorted_by(feature => preferred.has(feature))).keys()
   for at, feature in features {
     invariant not Edition { ..edition, features: kept }.discloses(store, topic)
     invariant every other in kept { features[..at].has(other) and not removed.has(other) }

@@ -153,3 +153,32 @@ test "a service that's brought is never named, but its feature is if that turns 
   expect stop_tracking(app, ["accounts", "finder"], ["network"])
     == Stop { features: ["accounts", "finder"], services: ["network"] }
 }
+
+test "of two sets that would do, a joint drop names the one for a brand that lists the service" {
+  var app = samples.app()
+  for feature in ["coupons", "accounts"] { app.features[feature].push("maps") }
+  brand = samples.brand(["store_finder", "delivery", "coupons", "accounts"])
+  expect removals(app, samples.store(), brand)[1] == Removal {
+    topic: Topic { data_type: "Precise Location", purpose: "App Functionality" },
+    drop: :all_of(["store_finder", "delivery"]),
+    unlinking: [],
+  }
+}
+
+fn World.drops_together(self, topic: Topic, named: [Text]) -> Bool {
+  not @label_without(named).has(topic)
+    and named.all(spared => @label_without(named.filter(feature => feature != spared)).has(topic))
+}
+
+test "a joint drop is as if the brand listed what's brought, wherever that advice is right" (
+  seed: u64,
+) {
+  world = model.bringing_world(seed)
+  found = removals(world.app, world.store, world.brand)
+  for at, listed in removals(world.app, world.store, world.with_services_listed().brand) {
+    if found[at].drop is :any_of(_) { continue }
+    if listed.drop is :all_of(named) and world.drops_together(listed.topic, named) {
+      expect found[at].drop == listed.drop
+    }
+  }
+}
