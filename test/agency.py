@@ -85,7 +85,7 @@ def declarations(label):
     return declared
 
 
-def forty_brands(store_asks):
+def forty_brands(store_asks, features_bring=False):
     rng = random.Random(1)
     app, store, services = large_app(rng)
     if store_asks:
@@ -100,7 +100,11 @@ def forty_brands(store_asks):
         }
         for i in range(BRANDS)
     ]
-    files = [save("third parties" if store_asks else "app", app), save("store", store)] + [save(b["name"], b) for b in brands]
+    if features_bring:
+        for names in app["features"].values():
+            names.append(rng.choice(services))
+    title = "brought services" if features_bring else "third parties" if store_asks else "app"
+    files = [save(title, app), save("store", store)] + [save(b["name"], b) for b in brands]
     labels = [declarations(label) for label in run(0, "label", *files).split("\n\n")]
     total = sum(map(len, labels))
     assert len(labels) == BRANDS and all(labels)
@@ -116,6 +120,13 @@ def forty_brands(store_asks):
     for brand, label in zip(brands, labels):
         save(brand["name"], brand | {"declared": {"Store": label}})
     assert run(0, "check", *files).count("The declarations match the label.") == BRANDS
+
+    if features_bring:
+        unlisted = {command: run(0, command, *files) for command in ["label", "check", "trace"]}
+        for brand, label in zip(brands, labels):
+            brought = [app["features"][feature][-1] for feature in brand["features"]]
+            save(brand["name"], brand | {"services": brand["services"] + brought, "declared": {"Store": label}})
+        assert unlisted == {command: run(0, command, *files) for command in unlisted}
 
 
 def long_chain():
@@ -181,6 +192,7 @@ with tempfile.TemporaryDirectory() as scratch:
     os.chdir(scratch)
     forty_brands(store_asks=False)
     forty_brands(store_asks=True)
+    forty_brands(store_asks=True, features_bring=True)
     long_chain()
     long_chain_of_joins()
     lost_output()
