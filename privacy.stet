@@ -3,7 +3,7 @@ pub module
 
 import ./src/app
 import ./src/audit { findings, is_true, says_exactly }
-import ./src/brand
+import ./src/brand { any_turns_on }
 import ./src/definitions
 import ./src/edition { Edition, a_trace_is_exact, more_modules_disclose_more }
 import ./src/fate { fates }
@@ -306,5 +306,51 @@ pub proof fn passing_hides_no_third_party(
   prove if store.asks_sharing { edition.marks(store, topic, :shared) }
   prove if store.tracking_purposes.has(topic.purpose) and edition.is_linked(place) {
     edition.marks(store, topic, :tracking)
+  }
+}
+
+// It makes no difference whether a brand lists a service that one of its features brings, or where
+// in the list it goes. That covers the evidence and the order too.
+pub proof fn listing_what_is_brought_changes_nothing(labeler: Labeler, brand: Brand, other: Brand) {
+  require brand.is_valid(labeler.app)
+  require identical(other, Brand { ..brand, services: other.services })
+  require every name: Text {
+    brand.services.has(name) == other.services.has(name)
+      or (labeler.app.is_service(name) and any_turns_on(labeler.app, brand.features, name))
+  }
+
+  claim other.is_valid(labeler.app)
+  claim identical(labeler.label(brand), labeler.label(other))
+  claim identical(labeler.check(brand), labeler.check(other))
+  claim identical(labeler.fates(brand), labeler.fates(other))
+
+  maps_go_by_entries()
+  filter_same(
+    labeler.app.modules.keys(),
+    name => brand.enables(labeler.app, name),
+    name => other.enables(labeler.app, name),
+  )
+  prove identical(brand.enabled_modules(labeler.app), other.enabled_modules(labeler.app))
+}
+
+// A service that nothing turns on gets no data, so no disclosure ends there or passes through it.
+pub proof fn an_unchosen_service_contributes_nothing(labeler: Labeler, brand: Brand, name: Text) {
+  require brand.is_valid(labeler.app)
+  require labeler.app.modules.get(name) is some(service) and not service.always_on
+  require not brand.services.has(name)
+  require every feature in brand.features { not labeler.app.features[feature].has(name) }
+
+  claim every data: Text { not labeler.trace(brand).holds(Place { module: name, data }) }
+  claim every data: Text {
+    if labeler.fates(brand).get(data) is some(found) {
+      not found.services.has(name) and not found.linked_in.has(name)
+    }
+  } by {
+    prove not labeler.trace(brand).holds(Place { module: name, data })
+  }
+
+  claim every _, disclosure in labeler.label(brand) {
+    disclosure.place.module != name
+      and every hop in disclosure.path.hops { hop.from.module != name }
   }
 }

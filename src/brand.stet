@@ -36,12 +36,15 @@ pub spec fn Brand.enables(self, app: App, name: Text) -> Bool {
     and (module.always_on or @services.has(name) or any_turns_on(app, @features, name))
 }
 
-spec fn any_turns_on(app: App, features: [Text], name: Text) -> Bool {
+pub spec fn any_turns_on(app: App, features: [Text], name: Text) -> Bool {
   any feature in features { app.features.get(feature) is some(names) and names.has(name) }
 }
 
 pub fn Brand.enabled_modules(self, app: App) -> Set<Text> {
   claim every name: Text { result.has(name) == @enables(app, name) }
+
+  // They're in the app's order, so no answer can depend on why a module is on.
+  claim result.keys() == app.modules.keys().filter(name => @enables(app, name))
 
   var chosen = Set.of(@services)
   for at, feature in @features {
