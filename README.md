@@ -30,7 +30,7 @@ The second example prints, in part:
 ## The three files
 
 **The app** ([example](examples/app.json)) has `data`, each an `identifier` or `plain`; `modules`;
-and `features`, which each list the modules that they turn on. A module has:
+and `features`, which each list the phone modules and the services that they turn on. A module has:
 
 | Field | Meaning |
 |-|-|
@@ -59,6 +59,25 @@ example is made up, and isn't any real store's rules.
 
 **A brand** ([example](examples/brands/pharmacy.json)) has a `name`, its `features`, its outside
 `services`, and what the client `declared`, under each store's name.
+
+## A feature can bring its services
+
+The example pharmacy has delivery and doesn't list maps, so its label says nothing of location. To mend
+that for every brand at once, add the service to the feature in examples/app.json:
+
+    "delivery": ["basket", "gps", "maps"]
+
+Each brand with delivery then has maps, and `check` tells the pharmacy:
+
+    missing: Precise Location for App Functionality
+      path: gps collects position; gps sends position to maps
+
+A service counts once, even if several features bring it, it's always on or the brand lists it too. A
+brand still has to give `services`, which may be empty, and may list one that no feature of its brings.
+
+Listing a service that's brought matters only to `drops`, which says what would happen if you edited the
+brand's file. A brought service goes with the last feature that brings it, and a listed one stays.
+`drops` never says to remove a service that one of the brand's features brings, since it would stay on.
 
 ## Sharing and tracking
 
@@ -126,6 +145,9 @@ These hold of what `Labeler` returns, for every app, store and brand:
 - **Sharing and tracking.** A disclosure is marked exactly when the store asks and the rules above
   say so. Each mark has a real path through enabled modules to a third party that calls for it, and
   tracking has a real chain from an identifier to the same data there.
+- **Services.** A brand's label, findings and `trace` are the same, down to their evidence and order,
+  whether or not it lists a service that one of its features brings. A service holds no data, and so is
+  on no disclosure's path, unless it's always on, the brand lists it or one of its features brings it.
 - **`check`.** A brand passes exactly when what it declared to this store has each line of its label
   once, with the right link, the right sharing and tracking where the store asks, and nothing else.
   Otherwise the findings are exactly the differences and the repeats, each listed once.
@@ -164,12 +186,15 @@ A label is a map keyed by data type and purpose, so it can't list a pair twice.
 - All that's printed, the exit codes, and that a refusal's reason names a slip that's really there.
 - The order of labels, findings and advice, that a path is a shortest one and goes to the nearest
   service, and that a line of `drops` or `trace` repeats no name.
+- Which set `drops` names if several would do: the one for a brand that lists what its features bring,
+  wherever that's right for this brand too.
 - Speed. For forty brands of an app with 330 modules, `drops` takes about 2 seconds, and the other
   commands under a tenth of one. If the store asks about sharing and tracking, it's about 3 seconds,
   and a tenth. test/agency.py prints those times, and sets no limit on them. Time grows with the
   square of a message's size, and for `drops`, of the number of features. With 60 features, and 80
   kinds of data in a message to each of 30 services, `drops` takes 2 seconds a brand. If anything is
   shared or tracking, it also follows the data once more for each of the brand's services.
+  If each feature brings a service too, the forty brands' `drops` takes 5 or 6 seconds.
 
 Nothing can check that the description matches what the app really does. A forgotten `collects` is
 caught only if nothing else could bring that data to the module, and the module sends or combines it.
