@@ -152,6 +152,7 @@ pub fn Labeler.label(self, brand: Brand) -> Label fails Invalid {
     }
   } by {
     if is_real_path(@app, enabled, path, place) {
+      // The search follows the path a hop at a time.
       proved.every_real_path_is_followed(traced, path, place)
     }
   }
@@ -273,6 +274,7 @@ pub proof fn taking_the_advice_to_stop_works(
     prove not before.without([gone]).marks(labeler.store, removal.topic, mark)
     more_modules_disclose_more(after, before.without([gone]), labeler.store)
   } else if stop.services.first_where(service => not smaller.services.has(service)) is some(gone) {
+    // This takes it off the brand's list alone, so one that a feature brings is never named.
     prove not before.without_service(gone).marks(labeler.store, removal.topic, mark)
     more_modules_disclose_more(after, before.without_service(gone), labeler.store)
   }

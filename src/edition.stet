@@ -175,19 +175,19 @@ pub proof fn more_modules_disclose_more(small: Edition, large: Edition, store: S
     }
   }
 
-  // A path in the small edition is also one in the large.
   prove every place: Place {
     if small.holds(place) { large.holds(place) }
   } by {
+    // A path in the small edition is also one in the large.
     prove every path: Route {
       if small.has_path(path, place) { large.has_path(path, place) }
     }
   }
 
-  // So is a chain from an identifier.
   prove every place: Place {
     if small.is_linked(place) { large.is_linked(place) }
   } by {
+    // So is a chain from an identifier.
     prove every spread: Route {
       if small.has_link(spread, place) { large.has_link(spread, place) }
     }
