@@ -137,11 +137,10 @@ These hold of what `Labeler` returns, for every app, store and brand:
 - **Labels.** Every disclosure has a path that starts where an enabled module collects data, takes
   only described steps through enabled modules, and ends at a service where the store asks for that
   disclosure. Every such path has its disclosure on the label. Disabled modules hold no data.
-- **Links.** Identifiers are linked, and a link survives every combination, and every send that has
-  no `unlinked_by`. If any of such a message is linked at its receiver, all that its sender holds of it
-  is. The parts of an identifier are linked where it's made. A disclosure is linked exactly when its
-  data is linked in a service that calls for it, and then it has a real chain of steps from an
-  identifier.
+- **Links.** Identifiers are linked, and so is the data that a module makes one from. A link survives
+  every combination, and every send that has no `unlinked_by`. If any data in such a send is linked at
+  the receiver, so is the rest. A disclosure is linked exactly when its data is linked in a service
+  that calls for it, and then it has a real chain of steps from an identifier.
 - **Sharing and tracking.** A disclosure is marked exactly when the store asks and the rules above
   say so. Each mark has a real path through enabled modules to a third party that calls for it, and
   tracking has a real chain from an identifier to the same data there.
@@ -151,27 +150,32 @@ These hold of what `Labeler` returns, for every app, store and brand:
 - **`check`.** A brand passes exactly when what it declared to this store has each line of its label
   once, with the right link, the right sharing and tracking where the store asks, and nothing else.
   Otherwise the findings are exactly the differences and the repeats, each listed once.
-- **`drops`.** Each disclosure gets its advice once. That names exactly the features that would each
-  drop it alone, and exactly those that would each keep it but end its link. If no one feature drops
-  it, the advice is a set that does, with none to spare, or that it stays with no features, and then
-  it does. A brand that takes the advice to drop a disclosure gets a label without it.
-  If it's shared or tracking, the advice also names exactly the brand's features and services that
-  would each stop that alone, and a brand that removes one of them gets a label without that mark.
+- **Dropping a disclosure.** `drops` advises on each disclosure once. It names exactly the features
+  whose removal alone would drop it, and exactly those whose removal would keep it but end its link.
+  If no one feature is enough, it names a set that is, with none to spare. Or it says that the
+  disclosure stays even with no features, which is true while the brand lists the same services.
+  A brand that takes the advice to drop a disclosure gets a label without it.
+- **Stopping sharing or tracking.** `drops` names exactly the entries in the brand's own `features` and
+  `services` whose removal alone would stop it, and a brand that removes one gets a label without that
+  mark. A service that's always on, or that one of the brand's features brings, is never named, even if
+  it's the only third party.
 - **`trace`.** Each kind of data that's held is listed with exactly the services that hold it, and
   exactly the modules where it's linked.
-- **Refusals.** An app, a store or a brand is refused exactly when it breaks one of the rules in its
-  `is_valid`, or the store asks about sharing or tracking and a service doesn't say `third_party`.
-  So none gets an answer with an unknown module, feature, service or kind of data in the app or the
-  brand, an identifier anywhere in an unlinked message, a send or a combination of data that its
-  module can never hold, data or a purpose that the store neither covers nor exempts, or one that
-  the store names and the app lacks. Nor does one with `third_party` on a phone module, or a
-  tracking purpose that isn't the store's.
+- **Refusals.** An app, a store or a brand is refused exactly when it breaks a rule in its `is_valid`
+  (in src/app.stet, src/definitions.stet and src/brand.stet), or when the store asks about sharing or
+  tracking and a service doesn't say `third_party`. So these slips, among others, never get an answer:
+  - In the app: an unknown module or kind of data, an identifier in a message with `unlinked_by`, a send
+    or a combination of data that its module can never hold, or `third_party` on a phone module.
+  - In the store: data or a purpose that it neither covers nor exempts, one that the app lacks, or a
+    tracking purpose that isn't the store's.
+  - In a brand: an unknown feature or service. A misspelled declaration isn't refused: `check` calls it
+    needless, or ignores it if it's the store's name that's misspelled.
 
 A label is a map keyed by data type and purpose, so it can't list a pair twice.
 
 ## Where the proofs stop
 
-- They begin at the `App`, `Store` and `Brand` records and end at the library's answers. They don't
+- They begin at the `App`, `Store` and `Brand` records and end at `Labeler`'s answers. They don't
   cover the JSON or the command.
 - They're about calls that return. That a call ends, and doesn't panic, is only tested. Lookups that
   ought never to miss, such as of a topic's place in the store's order, are checked at run time.
