@@ -78,3 +78,46 @@ too little with no warning.
 6. **`drops` departs from the ticket's "just as if the brand had listed it",** as NOTES.md asks. If coupons
    brings metrics, it says `to drop it, remove coupons`, and for a brand that also lists metrics,
    `it stays even with no features`. Both are true of the brand's own file, so I'd keep this.
+
+## 2027-01-07, a second review, at e107a3b
+
+I found no new bug. The code hasn't changed since the review above, so its two bugs are still open.
+
+### What I tried
+- Changes that mustn't matter, on 1,500 random apps with cycles, empty messages and overlapping store terms.
+  Shuffling the files changed no disclosure or mark. Doubling every list changed no output. Nor, but for
+  the names, did giving modules, data, features and purposes the same Polish names.
+- Taking the printed advice in those apps, about 9,000 lines of it, and asking for the label again. It
+  always worked, no joint drop had a feature to spare, and a client who copied the label passed `check`.
+- The command line: links, a folder, a slow pipe, a file name that isn't UTF-8, a full disk and 20,000
+  brands. Keys repeated under an escape, deep nesting, an invisible `unlinked_by`, and Unicode line breaks.
+- The library: forty tasks on one `Labeler`, use after a refusal, editing the app after making a
+  `Labeler`, an empty app, and writing the three inputs as JSON and reading them back.
+- Speed with no brought services. A ring of 20,000 modules, or a message of 3,000 kinds, takes at most
+  half a second. `drops` takes 1.9 s a brand with ten kinds of made data at bug 1's size. The slowest
+  was 4 s a brand, for 100 features whose 300 modules each send 21 kinds to four services.
+
+### For the owner to decide
+Each of these follows README.md or NOTES.md, and I saw it happen. In the first three, a label can say
+too little with no warning.
+
+1. **A server that sends data with an identifier isn't taken to have joined them itself.** In
+   examples/tracking, remove backend's `combines`, and have it send `["account_id", "position"]` to
+   network. `check` tells the client `needless link: Location for Functionality`, though backend had to
+   know whose position it was. If that message goes to a mailer of our own, and network still gets position
+   alone, the line is `Ads, not linked, shared`, with no tracking. Should a message join at its sender too?
+2. **A service that nothing sends to is accepted, so a forgotten send goes unnoticed.** Give the example
+   bakery ads and ad_network, and `check` finds two missing disclosures. Delete banners' `sends`, and it
+   passes, though ad_network then gets no data in any brand. Should that app be refused, like one with
+   a phone module that nothing turns on?
+3. **A forgotten `collects` is hidden by a feature that the brand lacks.** Add to the example app a courier
+   that sends position to maps but omits its `collects`, and let gps send it position too. A brand with
+   courier and maps, but no gps, gets no Location.
+4. **A joint drop can cost more features than it needs to, depending on the order of the brand's list.**
+   Add `"video_ads": ["banners"]` to the example app. A brand with ad_network, and the features ads,
+   video_ads, shop, store_finder and delivery, is told to drop Advertising Data by removing
+   `shop and store_finder and delivery together`. With the two ad features listed last, it's
+   `ads and video_ads together`. The output doesn't say that another set would do.
+5. **`drops` leaves out two kinds of remedy.** The example pharmacy is told that Product Interaction
+   `stays even with no features`, but not that taking metrics off its `services` drops it. And if two
+   login features each link some data, there's no `to unlink it` line, so it reads as if it weren't linked.
