@@ -886,3 +886,102 @@ test "a feature can't bring an unknown service, nor a brand list a phone module"
     }
   })
 }
+
+// The tracking app, if the backend combines nothing and sends just these messages.
+fn backend_sending(sends: List<Send>) -> App {
+  var app = samples.tracking_app()
+  app.modules["backend"].combines = []
+  app.modules["backend"].sends = sends
+  app
+}
+
+// Where `trace` says that the position is linked.
+fn position_links(
+  app: App,
+  store: Store = samples.tracking_store(),
+  brand: Brand = brand_b(),
+) -> Text? {
+  fates = answered("trace", app, store, brand)
+  line = try fates.lines().first_where(line => line.starts_with("  position: "))
+  line.cut_text("; ").1
+}
+
+test "a service that sends a position with an account has linked it" with scenarios {
+  with_examples(() => {
+    app = backend_sending([Send { data: ["account_id", "position"], to: "network" }])
+    expect answered("check", app, brand: samples.tracking_brand())
+      == "B (S)\n  The declarations match the label.\n"
+    expect answered("label", app).lines()[8..11] == [
+      "    Functionality, linked",
+      "      path: gps collects position; gps sends position to backend",
+      "      link: login collects account_id; login sends account_id to backend; backend joins account_id to position, sent together to network",
+    ]
+    expect position_links(app) == "linked in backend, network"
+  })
+}
+
+// A mailer of our own gets the account with the position, and the network gets the position alone.
+fn mailer_app() -> App {
+  var app = backend_sending([
+    Send { data: ["account_id", "position"], to: "mailer" },
+    Send { data: ["position"], to: "network" },
+  ])
+  app.modules["mailer"] = Module { runs: :outside, third_party: false, purposes: ["run"] }
+  app
+}
+
+test "a service's message links what it sends to others, unless its receiver is off"
+    with scenarios {
+  with_examples(() => {
+    app = mailer_app()
+    brand = Brand { ..samples.tracking_brand(), services: ["network", "mailer"] }
+    expect headlines(answered("label", app, brand: brand))[0] == "Ads, linked, shared, tracking"
+    expect answered("check", app, brand: brand) == "B (S)\n  The declarations match the label.\n"
+    expect answered("drops", app, brand: brand)
+      .lines()
+      .has("    to stop tracking, remove accounts or finder or service network or service mailer")
+
+    expect headlines(answered("label", app))[0] == "Ads, not linked, shared"
+    expect position_links(app) == "never linked"
+  })
+}
+
+test "a phone module's message isn't joined at its sender" with scenarios {
+  with_examples(() => {
+    var app = mailer_app()
+    app.modules["backend"] = Module {
+      runs: :phone,
+      always_on: true,
+      sends: app.modules["backend"].sends,
+    }
+
+    brand = brand_b(["network", "mailer"])
+    expect headlines(answered("label", app, brand: brand))[0] == "Ads, not linked, shared"
+    expect position_links(app, brand: brand) == "linked in mailer"
+  })
+}
+
+test "a service joins by plain data that's linked there, unless the message is unlinked"
+    with scenarios {
+  with_examples(() => {
+    store = Store { ..samples.tracking_store(), exempt_data: ["account_id", "session"] }
+    var app = backend_sending([Send { data: ["session", "position"], to: "network" }])
+    app.data["session"] = :plain
+    app.modules["login"].collects.push("session")
+    app.modules["login"].sends[0].data.push("session")
+    lines = answered("label", app, store).lines().map(line => copy line)
+    expect lines[8] == "    Functionality, linked"
+    expect lines[10].ends_with("; backend joins session to position, sent together to network")
+
+    var noisy = copy app
+    noisy.modules["backend"].sends[0].unlinked_by = "noise"
+    expect position_links(noisy, store) == "never linked"
+
+    // The session is now linked only at the receiver.
+    app.modules["login"].sends = [
+      Send { data: ["account_id", "session"], to: "network" },
+      Send { data: ["session"], to: "backend" },
+    ]
+    expect position_links(app, store) == "linked in network"
+  })
+}
