@@ -210,6 +210,12 @@ fn World.round(self, edit state: State) {
 
     for send in module.sends.filter(send => @is_on(send.to)) {
       present = send.data.filter(data => state.has((name, data)))
+      if module.runs is :outside
+          and send.unlinked_by is none
+          and present.any(data => state[(name, data)]) {
+        for data in present { @give(edit state, name, data, true) }
+      }
+
       is_linked = send.unlinked_by is none
         and present.any(data => state[(name, data)] or state.get((send.to, data)) == true)
       for data in present { @give(edit state, send.to, data, is_linked) }

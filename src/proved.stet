@@ -82,6 +82,24 @@ pub proof fn a_message_is_joined_at_its_receiver(
   })
 }
 
+// A service knows whose data it's sending if anything else in that message is linked there.
+pub proof fn a_message_is_joined_at_the_service_that_sends_it(
+  traced: Trace,
+  module: Text,
+  send: Send,
+  data: Text,
+  other: Text,
+) {
+  require traced.app.modules.get(module) is some(sender)
+    and sender.runs is :outside
+    and sender.sends.has(send)
+  require traced.enabled.has(send.to)
+  require send.data.has(data) and send.data.has(other) and send.unlinked_by is none
+  require traced.holds(Place { module, data }) and traced.is_linked(Place { module, data: other })
+
+  claim traced.is_linked(Place { module, data })
+}
+
 // If one part of a combination is linked, so are its other parts and what it makes.
 pub proof fn links_survive_a_combination(
   traced: Trace,
