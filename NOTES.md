@@ -13,9 +13,9 @@ features". Wherever the advice for the brand that lists it is also right for thi
 1. Every disclosure comes with a real path through enabled modules.
 2. Nothing that leaves the phone is left off the label, unless the store exempts it.
 3. Data joined to an identifier stays linked downstream, unless a declared step removes the link.
-   That includes data that arrives in one message with data that's linked at the receiver, and data
-   that an identifier is made from. Nothing else is called linked, and every link has a real chain
-   from an identifier.
+   That includes data that arrives in one message with data that's linked at the receiver, data that
+   a service sends along with data that's linked there, and data that an identifier is made from.
+   Nothing else is called linked, and every link has a real chain from an identifier.
 4. Disabled modules contribute nothing.
 5. A label lists each data type and purpose once.
 6. A client's declarations pass only if they say exactly what the label says. That includes sharing
@@ -55,6 +55,9 @@ features". Wherever the advice for the brand that lists it is also right for thi
   apart from sends with `unlinked_by`. Links don't travel upstream.
 - A message is joined at its receiver, on the phone or outside, unless it has `unlinked_by`. It has
   only what its sender holds for this brand, whatever the receiver gets from others.
+- A service's message is also joined at that service, unless it has `unlinked_by` or its receiver is
+  off. A phone module's isn't. If a combination or an incoming message joins the same two kinds of data
+  there, the link names that step instead.
 - Unlinked data is linked again if it's later joined to linked data.
 - A message with an identifier in it can't be `unlinked_by` anything, not even hashing.
 - Services may combine data and send it on, to each other or to the phone. They can't collect.

@@ -40,7 +40,7 @@ and `features`, which each list the phone modules and the services that they tur
 | `third_party` | true if a service is another company, using the data for itself, and false if it isn't |
 | `collects` | the data that a module on the phone gathers |
 | `combines` | groups of `data` that it joins. A group's `makes` names new data that's made from it. If that's an identifier, it's joined to its parts |
-| `sends` | messages, each with its `data` and the module that it goes `to`. A message is joined at its receiver: if any of its data is linked there, all of it is. `unlinked_by` names a step that removes the link, and such a message joins nothing |
+| `sends` | messages, each with its `data` and the module that it goes `to`. A message is joined at its receiver: if any of its data is linked there, all of it is. A service's message is joined at that service too, unless its receiver is off. `unlinked_by` names a step that removes the link, and such a message joins nothing |
 
 An app is refused if a send or a combination lists data that its module wouldn't hold even with every
 feature and service on, which usually means that a `collects` or a send was forgotten. Data that only
@@ -139,8 +139,9 @@ These hold of what `Labeler` returns, for every app, store and brand:
   disclosure. Every such path has its disclosure on the label. Disabled modules hold no data.
 - **Links.** Identifiers are linked, and so is the data that a module makes one from. A link survives
   every combination, and every send that has no `unlinked_by`. If any data in such a send is linked at
-  the receiver, so is the rest. A disclosure is linked exactly when its data is linked in a service
-  that calls for it, and then it has a real chain of steps from an identifier.
+  the receiver, so is the rest. The same goes at the sender, if that's a service and the receiver is on.
+  A disclosure is linked exactly when its data is linked in a service that calls for it, and then it
+  has a real chain of steps from an identifier.
 - **Sharing and tracking.** A disclosure is marked exactly when the store asks and the rules above
   say so. Each mark has a real path through enabled modules to a third party that calls for it, and
   tracking has a real chain from an identifier to the same data there.

@@ -32,7 +32,8 @@ pub type Location = phone | outside
 pub data Combination { data: List<Text>, makes: Text? = none }
 
 // One message, with whichever of this data the module holds. If any of it is linked at the sender
-// or the receiver, all of it is linked at the receiver.
+// or the receiver, all of it is linked at the receiver. If the sender is a service, and any of it
+// is linked there, all of it is linked there too.
 pub data Send {
   data: List<Text>,
   to: Text,

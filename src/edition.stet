@@ -69,6 +69,9 @@ pub spec fn Edition.passes_link(self, hop: Hop) -> Bool {
     and @holds(hop.to)
     and @holds(Place { module: hop.source(), data: hop.from.data })
     and @holds(Place { module: hop.source(), data: hop.to.data })
+    and if hop.how is :sent_together_to(receiver) {
+      @holds(Place { module: receiver, data: hop.to.data })
+    }
 }
 
 pub spec fn Edition.has_link(self, spread: Route, end: Place) -> Bool {

@@ -11,16 +11,17 @@ pub type How =
   | sent_unlinked(Text)  // This holds the name of the step that removes the link.
   | made
   | joined
-  | sent_with            // The two kinds of data are in one message, and `to` is at its receiver.
+  | sent_with  // The two kinds of data are in one message, and `to` is at its receiver.
   | sent_together(Text)  // They're joined where they arrive in one message. This holds its sender.
+  | sent_together_to(Text)  // They're joined in a service that sends both. This holds the receiver.
 
 pub table moves_data(how: How) -> Bool {
-  :sent or :sent_unlinked(_) or :made        => true
-  :joined or :sent_with or :sent_together(_) => false
+  :sent or :sent_unlinked(_) or :made                                => true
+  :joined or :sent_with or :sent_together(_) or :sent_together_to(_) => false
 }
 
 pub table passes_link(how: How) -> Bool {
-  :sent or :made or :joined or :sent_with or :sent_together(_) => true
+  :sent or :made or :joined or :sent_with or :sent_together(_) or :sent_together_to(_) => true
   :sent_unlinked(_) => false
 }
 
@@ -33,6 +34,7 @@ pub fn Hop.source(self) -> Str {
 pub spec fn is_described(app: App, hop: Hop) -> Bool {
   app.modules.get(hop.source()) is some(module)
     and ((any send in module.sends { is_in_send(send, hop) })
+      or (module.runs is :outside and any send in module.sends { is_joined_at_sender(send, hop) })
       or (any combination in module.combines { is_in_combination(app, combination, hop) }))
 }
 
@@ -46,8 +48,17 @@ pub spec fn is_in_send(send: Send, hop: Hop) -> Bool {
       and send.data.has(hop.to.data)
       and send.unlinked_by is none
       and hop.from.module == send.to
-    :made | :joined => false
+    :made | :joined | :sent_together_to(_) => false
   }
+}
+
+spec fn is_joined_at_sender(send: Send, hop: Hop) -> Bool {
+  hop.how == :sent_together_to(send.to)
+    and send.unlinked_by is none
+    and hop.to.module == hop.from.module
+    and hop.to.data != hop.from.data
+    and send.data.has(hop.from.data)
+    and send.data.has(hop.to.data)
 }
 
 spec fn is_in_combination(app: App, combination: Combination, hop: Hop) -> Bool {
@@ -58,7 +69,7 @@ spec fn is_in_combination(app: App, combination: Combination, hop: Hop) -> Bool 
     :joined => (combination.data.has(hop.from.data) or is_made_identifier)
       and hop.from.data != hop.to.data
       and combination.data.has(hop.to.data)
-    :sent | :sent_unlinked(_) | :sent_with | :sent_together(_) => false
+    :sent | :sent_unlinked(_) | :sent_with | :sent_together(_) | :sent_together_to(_) => false
   }
 }
 
@@ -80,16 +91,40 @@ pub fn moves_from(app: App, from: Place) -> List<Hop> {
     + module.combines.flat_map(combination => combination_moves(combination, from))
 }
 
-// Lists the hops from one place that its own module describes. The rest are in its inbox.
+// Lists the hops from one place, apart from the joins in its inbox and those of
+// `sender_joins_from`.
 pub fn hops_from(app: App, from: Place) -> List<Hop> {
   claim every hop: Hop {
     result.has(hop)
-      == (hop.from == from and is_described(app, hop) and hop.how is not :sent_together(_))
+      == (hop.from == from
+        and is_described(app, hop)
+        and hop.how is not :sent_together(_) | :sent_together_to(_))
   }
 
   module = app.modules.get(from.module) else return []
   module.sends.flat_map(send => send_hops(send, from))
     + module.combines.flat_map(combination => combination_hops(app, combination, from))
+}
+
+// Lists the hops from one place in a service to the rest of each message that its data goes out in.
+pub fn sender_joins_from(app: App, from: Place) -> List<Hop> {
+  claim every hop: Hop {
+    result.has(hop)
+      == (hop.from == from and is_described(app, hop) and hop.how is :sent_together_to(_))
+  }
+
+  module = app.modules.get(from.module) else return []
+  if module.runs is :phone { return [] }
+  module.sends.flat_map(send => sender_joins(send, from))
+}
+
+fn sender_joins(send: Send, from: Place) -> List<Hop> {
+  claim every hop: Hop {
+    result.has(hop) == (hop.from == from and is_joined_at_sender(send, hop))
+  }
+
+  if send.unlinked_by is not none or not send.data.has(from.data) { return [] }
+  hops_to_others(from, from.module, send.data, :sent_together_to(send.to))
 }
 
 fn send_moves(send: Send, from: Place) -> List<Hop> {

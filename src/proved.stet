@@ -98,6 +98,13 @@ pub proof fn a_message_is_joined_at_the_service_that_sends_it(
   require traced.holds(Place { module, data }) and traced.is_linked(Place { module, data: other })
 
   claim traced.is_linked(Place { module, data })
+
+  links_survive_a_send(traced, module, send, data, other)
+  prove data == other or hops.is_described(traced.app, Hop {
+    from: Place { module, data: other },
+    to: Place { module, data },
+    how: :sent_together_to(send.to),
+  })
 }
 
 // If one part of a combination is linked, so are its other parts and what it makes.

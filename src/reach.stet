@@ -1,6 +1,6 @@
 // A breadth-first search along hops, which remembers how it got to each place.
 import ./app { App }
-import ./hops { Hop, Place, hops_from, is_described, moves_data, moves_from }
+import ./hops { Hop, Place, hops_from, is_described, moves_data, moves_from, sender_joins_from }
 import ./inboxes { Inboxes, is_in_an_inbox, joins_from }
 
 pub data Route { start: Place, hops: List<Hop> }
@@ -44,12 +44,14 @@ pub spec fn Trail.has(self, app: App, hop: Hop) -> Bool {
   }
 }
 
+// If several hops go to one place, the first is the one that a route names.
 fn Trail.hops_from(self, app: App, from: Place) -> List<Hop> {
   claim every hop: Hop { result.has(hop) == (hop.from == from and @has(app, hop)) }
 
   match self {
     :moves => moves_from(app, from)
-    :moves_and_joins(inboxes) => hops_from(app, from) + joins_from(inboxes, from)
+    :moves_and_joins(inboxes) =>
+      hops_from(app, from) + joins_from(inboxes, from) + sender_joins_from(app, from)
   }
 }
 

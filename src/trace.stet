@@ -98,12 +98,15 @@ fn can_move(enabled: Set<Text>, hop: Hop) -> Bool {
 }
 
 // A link only passes between data that's really there. In a message, that means at the sender: the
-// receiver may have got the same kind of data from someone else.
+// receiver may have got the same kind of data from someone else. And a message that doesn't arrive,
+// since its receiver is off, joins nothing at its sender.
 fn can_link(held: Reach, hop: Hop) -> Bool {
   passes_link(hop.how)
     and held.has(hop.to)
     and held.has(Place { module: hop.source(), data: hop.from.data })
     and held.has(Place { module: hop.source(), data: hop.to.data })
+    and (hop.how is not :sent_together_to(receiver)
+      or held.has(Place { module: receiver, data: hop.to.data }))
 }
 
 // Lists every place that holds data, those with the shortest paths first.
@@ -166,5 +169,8 @@ pub spec fn Trace.is_real_link(self, link: Link, end: Place) -> Bool {
         and @holds(hop.to)
         and @holds(Place { module: hop.source(), data: hop.from.data })
         and @holds(Place { module: hop.source(), data: hop.to.data })
+        and if hop.how is :sent_together_to(receiver) {
+          @holds(Place { module: receiver, data: hop.to.data })
+        }
     }
 }

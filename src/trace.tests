@@ -1,4 +1,4 @@
-import ./app { Combination, Send }
+import ./app { Combination, Module, Send }
 import ./model
 import ./samples
 
@@ -79,6 +79,23 @@ test "a message is joined on the phone too, and the link names its sender" {
   expect link.spread.hops.map(hop => hop.how) == [:joined, :sent_together("shell"), :sent]
 }
 
+test "a join at a sender names the receiver, unless another step there joins the same data" {
+  var app = samples.session_app()
+  app.modules["mailer"] = Module { runs: :outside, always_on: true, purposes: ["run"] }
+  app.modules["backend"].sends.push(Send { data: ["session", "position"], to: "mailer" })
+  expect last_step_to_position(app) == :sent_together("gps")
+  app.modules["gps"].sends[0].data = ["position"]
+  expect last_step_to_position(app) == :sent_together_to("mailer")
+  app.modules["backend"].combines.push(Combination { data: ["session", "position"] })
+  expect last_step_to_position(app) == :joined
+}
+
+fn last_step_to_position(app: App) -> hops.How? {
+  traced = trace(app, samples.brand(["accounts", "finder"]).enabled_modules(app))
+  link = try traced.link_to(Place { module: "backend", data: "position" })
+  link.spread.hops.last()?.how
+}
+
 test "a message doesn't pass on the link of data that its sender lacks" {
   var app = samples.app()
   app.modules["shell"].sends.push(Send { data: ["orders", "crashes"], to: "backend" })
@@ -117,6 +134,16 @@ test "the random apps often have a link that comes by a join at a message's rece
     traced = trace(world.app, world.brand.enabled_modules(world.app))
     traced.linked.arrivals.any(
       (_, arrival) => arrival is some(hop) and hop.how is :sent_together(_)
+    )
+  }) >= 20
+}
+
+test "the random apps often have a link that comes by a join at a message's sender" {
+  worlds = List.filled_by(200, seed => model.random_world(u64(seed)))
+  expect worlds.count(world => {
+    traced = trace(world.app, world.brand.enabled_modules(world.app))
+    traced.linked.arrivals.any(
+      (_, arrival) => arrival is some(hop) and hop.how is :sent_together_to(_)
     )
   }) >= 20
 }

@@ -154,5 +154,7 @@ fn step(hop: Hop) -> Text {
     :made => "{from.module} makes {to.data} from {from.data}"
     :joined => "{from.module} joins {from.data} to {to.data}"
     :sent_together(by) => "{from.module} joins {from.data} to {to.data}, sent together by {by}"
+    :sent_together_to(receiver) =>
+      "{from.module} joins {from.data} to {to.data}, sent together to {receiver}"
   }
 }

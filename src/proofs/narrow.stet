@@ -132,7 +132,7 @@ proof fn a_move_sends_or_makes(app: App, hop: Hop) {
         is_described(app, hop) == (is_same_data and sends(module, hop.to.data, hop.to.module, step))
       :made => is_described(app, hop)
         == (hop.from.module == hop.to.module and makes(module, hop.to.data, hop.from.data))
-      :joined | :sent_with | :sent_together(_) => true
+      :joined | :sent_with | :sent_together(_) | :sent_together_to(_) => true
     }
   }
 }
