@@ -985,3 +985,42 @@ test "a service joins by plain data that's linked there, unless the message is u
     expect position_links(app, store) == "linked in network"
   })
 }
+
+test "a service that can never hold data is refused, even if the brand lacks it" with scenarios {
+  with_examples(() => {
+    var app = samples.app()
+    forgotten: List<List<Send>> = [[], [Send { data: [], to: "ad_network" }]]
+    for sends in forgotten {
+      app.modules["banners"].sends = sends
+      for command in ["label", "check", "drops", "trace"] {
+        expect run_on(command, app, samples.store(), bakery()) == refused(
+          "app: service 'ad_network' can never hold data: say which module sends it some"
+        )
+      }
+    }
+  })
+}
+
+test "a service that gets nothing in just this brand is fine" with scenarios {
+  with_examples(() => {
+    brand = Brand { ..bakery(), services: ["maps", "ad_network"] }
+    expect run_on("check", samples.app(), samples.store(), brand).exit_code == 0
+  })
+}
+
+test "any other slip in the app or the store is named before a service with no data"
+    with scenarios {
+  with_examples(() => {
+    var app = backend_sending([]), store = samples.tracking_store()
+    app.modules["network"].third_party = none
+    expect_refusal(
+      app,
+      store,
+      "app: service 'network' has to say third_party, since the store asks about sharing or tracking",
+    )
+    store.exempt_data = []
+    expect_refusal(app, store, "store: data 'account_id' is neither covered nor exempt")
+    app.modules["network"].sends.push(Send { data: ["position"], to: "backend" })
+    expect_refusal(app, store, "app: module 'network' sends 'position', which it can never hold")
+  })
+}
