@@ -33,15 +33,28 @@ fn refusal(world: model.World) -> Text? {
 }
 
 test "an app is refused just if the model finds a slip, and the reason names one" (seed: u64) {
-  world = model.world_with_edited_app(seed)
-  slips = world.app_slips()
-  match refusal(world) {
-    none => expect slips.is_empty()
-    some(reason) => expect slips.any(
-      ((name, data)) => reason.starts_with("in the app, module '{name}' ")
-        and reason.contains(" '{data}', ")
-    )
+  for world in [model.world_with_edited_app(seed), model.world_with_forgotten_sends(seed)] {
+    slips = world.app_slips()
+    empty = world.empty_services()
+    match refusal(world) {
+      none => expect slips.is_empty() and empty.is_empty()
+      some(reason) if slips.is_empty() => expect empty.any(
+        name => reason.starts_with("in the app, service '{name}' can never hold data")
+      )
+      some(reason) => expect slips.any(
+        ((name, data)) => reason.starts_with("in the app, module '{name}' ")
+          and reason.contains(" '{data}', ")
+      )
+    }
   }
+}
+
+test "forgotten sends often leave a service with no data and no other slip, and often leave none" {
+  worlds = List
+    .filled_by(200, seed => model.world_with_forgotten_sends(u64(seed)))
+    .filter(world => world.app_slips().is_empty())
+  expect worlds.count(world => world.empty_services().is_empty()) >= 50
+  expect worlds.count(world => not world.empty_services().is_empty()) >= 50
 }
 
 test "the edited apps often have a slip, and often don't" {

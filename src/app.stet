@@ -65,7 +65,9 @@ pub spec fn App.states_every_party(self) -> Bool {
   every _, module in @modules { module.runs is :phone or module.third_party is not none }
 }
 
-pub spec fn App.is_valid(self) -> Bool { @is_well_formed() and @is_supplied() }
+pub spec fn App.is_valid(self) -> Bool {
+  @is_well_formed() and @is_supplied() and @feeds_every_service()
+}
 
 // With every feature and service on, each module holds all that it sends or combines.
 spec fn App.is_supplied(self) -> Bool {
@@ -77,6 +79,14 @@ spec fn App.is_supplied(self) -> Bool {
 
 spec fn App.supplies(self, module: Text, names: [Text]) -> Bool {
   every data in names { Edition.whole(self).holds(Place { module, data }) }
+}
+
+// With every feature and service on, each service holds some data.
+spec fn App.feeds_every_service(self) -> Bool {
+  every name, module in @modules {
+    module.runs is :phone
+      or any data: Text { Edition.whole(self).holds(Place { module: name, data }) }
+  }
 }
 
 spec fn App.is_well_formed(self) -> Bool {

@@ -77,10 +77,15 @@ fn draft_world(seed: u64) -> World {
   World { app, store, brand }
 }
 
-// Takes out the names that have no effect, which changes no label.
+// Sends some data to each service that has none, and takes out the names that have no effect.
 fn World.without_slips(self) -> World {
   var world = copy self
-  held = @state_with_everything_on()
+  for service in @empty_services() {
+    world.app.modules["m1"].collects.push_unique("c")
+    world.app.modules["m1"].sends.push(Send { data: ["c"], to: service, unlinked_by: "totals" })
+  }
+
+  held = world.state_with_everything_on()
   for name, _ in @app.modules {
     edit module = world.app.modules[name]
     for edit send in module.sends { send.data.retain(data => held.has((name, data))) }
@@ -174,6 +179,25 @@ pub fn world_with_edited_app(seed: u64) -> World {
   world
 }
 
+// A world in which most messages to one service are forgotten or emptied. That service passes
+// nothing on, since otherwise its own steps would give the slip away.
+pub fn world_with_forgotten_sends(seed: u64) -> World {
+  var draft = draft_world(seed), rng = random.new(seed +% 3)
+  service = one_of(edit rng, services)
+  draft.app.modules[service].sends.clear()
+  draft.app.modules[service].combines.clear()
+  var world = draft.without_slips()
+  for name in phone_modules + services {
+    edit sends = world.app.modules[name].sends
+    sends.retain(send => send.to != service or rng.below(2) == 0)
+    for edit send in sends {
+      if send.to == service and rng.below(2) == 0 { send.data.clear() }
+    }
+  }
+
+  world
+}
+
 // One world of each kind.
 pub fn worlds(seed: u64) -> List<World> {
   [random_world(seed), layered_world(seed), third_party_world(seed), bringing_world(seed)]
@@ -250,6 +274,12 @@ pub fn World.app_slips(self) -> List<(Text, Text)> {
   }
 
   slips
+}
+
+// Lists the services that no brand would give any data.
+pub fn World.empty_services(self) -> List<Text> {
+  held = @state_with_everything_on()
+  services.filter(service => not all_data.any(data => held.has((service, data))))
 }
 
 // Says whether each topic on the label is linked.
