@@ -22,7 +22,8 @@ features". Wherever the advice for the brand that lists it is also right for thi
    and tracking, where the store asks.
 7. If we say that removing a feature drops a disclosure, it does, and no such feature is left out.
 8. No app gets an answer if a send or a combination lists data that its module wouldn't hold even
-   with every feature and service on. Data that only some brands supply is fine.
+   with every feature and service on, or if one of its services would then hold no data. Data that
+   only some brands supply is fine, and so is a service that gets nothing in just some brands.
 9. No store gets an answer if it covers or exempts data that the app lacks, or a purpose that none of
    the app's services has. A type or a purpose with an empty list is fine.
 10. Where the store asks, a disclosure is shared exactly when a third party calls for it, linked or
@@ -66,6 +67,7 @@ features". Wherever the advice for the brand that lists it is also right for thi
 - These slips could hide a disclosure, and are refused: unknown fields, unknown names, a phone
   module that nothing turns on, a service with no purpose, and data or a purpose that the store
   doesn't either cover or exempt. One bad file stops the whole command, and one slip is named.
+  A service that can never hold data is named only if the app and the store have no other slip.
 - A field that's given twice is refused, and so is a send to its own module or a blank `unlinked_by`.
   A module's `runs`, a brand's `features` and `services`, and a declaration's `linked` have no default.
 - A brand with no declarations under the store's name has declared nothing. Declarations under

@@ -43,8 +43,9 @@ and `features`, which each list the phone modules and the services that they tur
 | `sends` | messages, each with its `data` and the module that it goes `to`. A message is joined at its receiver: if any of its data is linked there, all of it is. A service's message is joined at that service too, unless its receiver is off. `unlinked_by` names a step that removes the link, and such a message joins nothing |
 
 An app is refused if a send or a combination lists data that its module wouldn't hold even with every
-feature and service on, which usually means that a `collects` or a send was forgotten. Data that only
-some brands supply is fine.
+feature and service on, or if a service would then hold no data at all. That usually means that a
+`collects` or a send was forgotten. Data that only some brands supply is fine, and so is a service that
+gets nothing in just some brands.
 
 A description can't say whether a shared value, such as a timestamp, really ties two messages
 together, so we take it that it does. If one message has an account with a `timestamp`, and another
@@ -166,7 +167,8 @@ These hold of what `Labeler` returns, for every app, store and brand:
   (in src/app.stet, src/definitions.stet and src/brand.stet), or when the store asks about sharing or
   tracking and a service doesn't say `third_party`. So these slips, among others, never get an answer:
   - In the app: an unknown module or kind of data, an identifier in a message with `unlinked_by`, a send
-    or a combination of data that its module can never hold, or `third_party` on a phone module.
+    or a combination of data that its module can never hold, a service that can never hold any data, or
+    `third_party` on a phone module.
   - In the store: data or a purpose that it neither covers nor exempts, one that the app lacks, or a
     tracking purpose that isn't the store's.
   - In a brand: an unknown feature or service. A misspelled declaration isn't refused: `check` calls it
@@ -203,3 +205,5 @@ A label is a map keyed by data type and purpose, so it can't list a pair twice.
 
 Nothing can check that the description matches what the app really does. A forgotten `collects` is
 caught only if nothing else could bring that data to the module, and the module sends or combines it.
+A forgotten send is caught only if that leaves a service with no data at all, or a later step without
+its data.

@@ -1,7 +1,7 @@
 // The library's entry point. A Labeler answers for any brand of one app, in one store's words.
 pub module
 
-import ./src/app
+import ./src/app { validate_services, validate_steps }
 import ./src/audit { findings, is_true, says_exactly }
 import ./src/brand { any_turns_on }
 import ./src/definitions
@@ -69,12 +69,14 @@ pub fn Labeler.new(take app: App, take store: Store) -> Labeler fails Refusal {
     identical(result.app, old app) and identical(result.store, old store)
   }
 
-  app.validate() catch e { fail Refusal.bad_app(e) }
+  validate_steps(app) catch e { fail Refusal.bad_app(e) }
   store.validate(app) catch e { fail Refusal.bad_store(e) }
   if store.asks(:shared) or store.asks(:tracking) {
     app.validate_parties() catch e { fail Refusal.bad_app(e) }
   }
 
+  // This comes last, so that any other slip is the one that's named.
+  validate_services(app) catch e { fail Refusal.bad_app(e) }
   Labeler { app, store }
 }
 

@@ -65,9 +65,9 @@ pub spec fn App.states_every_party(self) -> Bool {
   every _, module in @modules { module.runs is :phone or module.third_party is not none }
 }
 
-pub spec fn App.is_valid(self) -> Bool {
-  @is_well_formed() and @is_supplied() and @feeds_every_service()
-}
+pub spec fn App.is_valid(self) -> Bool { has_valid_steps(self) and @feeds_every_service() }
+
+pub spec fn has_valid_steps(app: App) -> Bool { app.is_well_formed() and app.is_supplied() }
 
 // With every feature and service on, each module holds all that it sends or combines.
 spec fn App.is_supplied(self) -> Bool {
@@ -131,8 +131,29 @@ spec fn App.knows_all(self, names: [Text]) -> Bool {
 pub fn App.validate(self) fails Invalid {
   claim succeeds == @is_valid()
 
-  @validate_form()
-  @validate_supply()
+  validate_steps(self)
+  validate_services(self)
+}
+
+// These two halves of `validate` aren't methods, so that the library's callers aren't offered them.
+pub fn validate_steps(app: App) fails Invalid {
+  claim succeeds == has_valid_steps(app)
+
+  app.validate_form()
+  app.validate_supply()
+}
+
+pub fn validate_services(app: App) fails Invalid {
+  proved require has_valid_steps(app)
+
+  claim succeeds == app.is_valid()
+
+  holders = Set.of(app.whole_holdings().arrivals.keys().map(place => place.module))
+  for name, module in app.modules {
+    if module.runs is :outside and not holders.has(name) {
+      fail invalid("service '{name}' can never hold data: say which module sends it some")
+    }
+  }
 }
 
 // Only a store that asks about sharing or tracking needs this.
@@ -148,10 +169,11 @@ pub fn App.validate_parties(self) fails Invalid {
   }
 }
 
-fn App.validate_supply(self) fails Invalid {
+// Finds where data gets to with every feature and service on.
+fn App.whole_holdings(self) -> Reach {
   proved require @is_well_formed()
 
-  claim succeeds == @is_supplied()
+  claim every place: Place { result.has(place) == Edition.whole(self).holds(place) }
 
   everything = Set.of(@modules.keys())
   held = holdings(self, everything)
@@ -163,6 +185,15 @@ fn App.validate_supply(self) fails Invalid {
     }
   }
 
+  held
+}
+
+fn App.validate_supply(self) fails Invalid {
+  proved require @is_well_formed()
+
+  claim succeeds == @is_supplied()
+
+  held = @whole_holdings()
   for name, module in @modules {
     for combination in module.combines { validate_held(held, name, "combines", combination.data) }
     for send in module.sends { validate_held(held, name, "sends", send.data) }

@@ -86,3 +86,9 @@ test "a module can't vouch for its own data, and nor can a circle of them" {
   app.modules["metrics"].sends.push(Send { data: ["taps"], to: "maps", unlinked_by: "totals" })
   app.validate()
 }
+
+test "a service has to get some data, even if it's always on, but a phone module needn't" {
+  expect refusal(`"to": "crash_desk"`, `"to": "backend"`)
+    == "service 'crash_desk' can never hold data: say which module sends it some"
+  expect refusal(`["camera_frames"]`, "[]") == "accepted"
+}
