@@ -1,0 +1,75 @@
+#!/usr/bin/env python3
+"""Checks that `drops` takes about as long whether a brand's services are brought or listed."""
+import json
+import os
+import subprocess
+import tempfile
+
+KINDS = [f"d{i}" for i in range(77)]
+SERVICES = [f"s{i}" for i in range(30)]
+FEATURES = [f"f{i}" for i in range(60)]
+MADE = ["interests", "segment", "score"]
+
+
+def collected_by(f):
+    return [KINDS[(4 * f + j) % len(KINDS)] for j in range(4)]
+
+
+def hub_app():
+    """Each feature brings a service, and sends to a hub that makes more data and passes it all on."""
+    modules = {name: {"runs": "outside", "purposes": [f"u{i % 6}"]} for i, name in enumerate(SERVICES)}
+    modules["hub"] = {
+        "runs": "phone",
+        "always_on": True,
+        "combines": [{"data": KINDS, "makes": name} for name in MADE],
+        "sends": [{"data": KINDS + MADE, "to": name} for name in SERVICES],
+    }
+    for f in range(len(FEATURES)):
+        data = collected_by(f)
+        modules[f"m{f}"] = {"runs": "phone", "collects": data, "sends": [{"data": data, "to": "hub"}]}
+    app = {
+        "data": dict.fromkeys(KINDS + MADE, "plain") | {"d0": "identifier"},
+        "modules": modules,
+        "features": {name: [f"m{f}", SERVICES[f % 30]] for f, name in enumerate(FEATURES)},
+    }
+    store = {
+        "name": "S",
+        "purposes": {f"P{p}": [f"u{p}"] for p in range(6)},
+        "data_types": {f"T{t}": KINDS[t::30] for t in range(30)} | {name: [name] for name in MADE},
+    }
+    return app, store
+
+
+def drops(app, store, services):
+    """Gives the advice and its processor time, which a busy machine changes less than the clock's."""
+    files = {"app": app, "store": store, "brand": {"name": "B", "features": FEATURES, "services": services}}
+    for name, value in files.items():
+        with open(name, "w") as file:
+            json.dump(value, file)
+    start = os.times().children_user
+    advice = subprocess.check_output([os.environ["PROGRAM"], "drops", *files], text=True)
+    return advice, os.times().children_user - start
+
+
+def timely_advice(title, app, store):
+    advice, brought = drops(app, store, [])
+    _, listed = drops(app, store, SERVICES)
+    print(f"{title}: {brought:.2f} s if brought, {listed:.2f} s if listed")
+    assert brought <= 2 * listed + 0.2, title
+    return advice
+
+
+def three_kinds_made_from_the_rest():
+    app, store = hub_app()
+    lines = ["B (S)"]
+    for data_type, data in store["data_types"].items():
+        for p, purpose in enumerate(store["purposes"]):
+            collecting = [name for f, name in enumerate(FEATURES) if set(data) & set(collected_by(f))]
+            named = FEATURES[p::6] if data_type in MADE else collecting
+            lines += [f"  {data_type} for {purpose}", f"    to drop it, remove {' and '.join(named)} together"]
+    assert timely_advice("three made kinds", app, store).splitlines() == lines
+
+
+with tempfile.TemporaryDirectory() as scratch:
+    os.chdir(scratch)
+    three_kinds_made_from_the_rest()
