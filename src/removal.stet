@@ -351,6 +351,10 @@ fn joint_drop(app: App, store: Store, brand: Brand, topic: Topic, preferred: Set
     :unavoidable => is_unavoidable(edition, store, topic)
   }
 
+  // This follows the data once for each feature of each topic, so it can't afford to look for
+  // links.
+  claim trace never called
+
   var kept = List<Text>(), removed = List<Text>()
 
   // Keeping no features is the same as removing them all.
