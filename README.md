@@ -201,7 +201,9 @@ A label is a map keyed by data type and purpose, so it can't list a pair twice.
   square of a message's size, and for `drops`, of the number of features. With 60 features, and 80
   kinds of data in a message to each of 30 services, `drops` takes 2 seconds a brand. If anything is
   shared or tracking, it also follows the data once more for each of the brand's services.
-  If each feature brings a service too, the forty brands' `drops` takes 5 or 6 seconds.
+  If each feature brings a service too, the forty brands' `drops` takes about 5 seconds.
+  test/brought_speed.py checks, on four apps that make data from other data, that `drops` takes at most
+  about twice as long for brought services as for listed ones.
 
 Nothing can check that the description matches what the app really does. A forgotten `collects` is
 caught only if nothing else could bring that data to the module, and the module sends or combines it.

@@ -1,9 +1,9 @@
 // The developers' description of the app: its data, its modules and its features.
 import json { Json }
-import ./edition { Edition }
+import ./edition { Edition, holding_goes_by_what_is_on }
 import ./hops { Place }
-import ./reach { Reach, Route }
-import ./trace { holdings, is_real_path }
+import ./reach { Reach }
+import ./trace { holdings }
 
 pub data App {
   data: Map<Text, Kind>,
@@ -176,16 +176,10 @@ fn App.whole_holdings(self) -> Reach {
   claim every place: Place { result.has(place) == Edition.whole(self).holds(place) }
 
   everything = Set.of(@modules.keys())
-  held = holdings(self, everything)
   spec whole = Edition.whole(self)
   prove every name: Text { everything.has(name) == whole.is_on(name) }
-  prove every place: Place { held.has(place) == whole.holds(place) } by {
-    prove every path: Route {
-      is_real_path(self, everything, path, place) == whole.has_path(path, place)
-    }
-  }
-
-  held
+  proof holding_goes_by_what_is_on(whole, self, everything)
+  holdings(self, everything)
 }
 
 fn App.validate_supply(self) fails Invalid {

@@ -149,6 +149,20 @@ internal fn Store.topics_for(self, app: App, place: Place) -> List<Topic> {
   covering(@data_types, place.data).flat_map(data_type => paired(data_type, purposes))
 }
 
+// Lists the places in one module that call for the topic.
+internal fn Store.places_for(self, app: App, name: Text, topic: Topic) -> List<Place> {
+  claim every place: Place {
+    result.has(place) == (place.module == name and @calls_for(app, place, topic))
+  }
+
+  module = app.modules.get(name) else return []
+  if module.runs is :phone { return [] }
+  purposes = @purposes.get(topic.purpose) else return []
+  if not module.purposes.any(purpose => purposes.has(purpose)) { return [] }
+  covered = @data_types.get(topic.data_type) else return []
+  covered.map(data => Place { module: name, data })
+}
+
 fn paired(data_type: Text, purposes: [Text]) -> List<Topic> {
   claim every topic: Topic {
     result.has(topic) == (topic.data_type == data_type and purposes.has(topic.purpose))

@@ -110,6 +110,24 @@ pub spec fn Edition.is_traced_by(self, traced: Trace) -> Bool {
   identical(traced.app, @app) and every name: Text { traced.enabled.has(name) == @is_on(name) }
 }
 
+// An edition's paths are those through the modules that it turns on, and so end in one of them.
+pub proof fn holding_goes_by_what_is_on(edition: Edition, app: App, enabled: Set<Text>) {
+  require identical(edition.app, app)
+  require every name: Text { enabled.has(name) == edition.is_on(name) }
+
+  claim every place: Place {
+    edition.holds(place) == any path: Route { is_real_path(app, enabled, path, place) }
+  } by {
+    prove every path: Route {
+      is_real_path(app, enabled, path, place) == edition.has_path(path, place)
+    }
+  }
+
+  claim every place: Place {
+    if edition.holds(place) { enabled.has(place.module) }
+  }
+}
+
 // The search finds just what the paths say.
 pub proof fn a_trace_is_exact(edition: Edition, traced: Trace) {
   require edition.is_traced_by(traced)

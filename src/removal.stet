@@ -5,11 +5,14 @@ part proofs/removal
 import ./app { App }
 import ./brand { Brand }
 import ./definitions { Mark, Store, Topic }
-import ./edition { Edition, a_trace_is_exact, more_modules_disclose_more }
+import ./edition {
+  Edition, a_trace_is_exact, holding_goes_by_what_is_on, more_modules_disclose_more,
+}
 import ./label { grounds }
 import ./marks { marked }
 import ./narrow { is_within, narrowed }
-import ./trace { Trace, trace }
+import ./trace { Trace, holdings, trace }
+import ./hops { Place }
 
 pub data Removal {
   topic: Topic,
@@ -159,12 +162,25 @@ fn outline(traced: Trace, store: Store) -> Outline {
   }
 }
 
-// The topics that the brand's label would have with just these features.
-fn topics_with(app: App, store: Store, brand: Brand, features: [Text]) -> Map<Topic, Bool> {
-  claim are_topics_of(result, Edition { app, features, services: brand.services }, store)
+// Whether the brand's label would have the topic with just these features. That doesn't depend on
+// links, which are most of the cost of a trace.
+fn discloses_with(app: App, store: Store, brand: Brand, features: [Text], topic: Topic) -> Bool {
+  spec edition = Edition { app, features, services: brand.services }
+
+  claim result == edition.discloses(store, topic)
 
   smaller = Brand { name: brand.name, features, services: brand.services }
-  topics_of(trace(app, smaller.enabled_modules(app)), store)
+  enabled = smaller.enabled_modules(app)
+  proof holding_goes_by_what_is_on(edition, app, enabled)
+  calling = enabled.keys().flat_map(name => store.places_for(app, name, topic))
+  prove every place: Place {
+    calling.has(place) == (enabled.has(place.module) and store.calls_for(app, place, topic))
+  }
+
+  // A joint drop can keep most of the app on if it leaves these services off, so this saves a lot.
+  if calling.is_empty() { return false }
+  held = holdings(app, enabled)
+  calling.any(place => held.has(place))
 }
 
 fn outline_without_feature(app: App, store: Store, brand: Brand, feature: Text) -> Outline {
@@ -363,7 +379,7 @@ fn joint_drop(app: App, store: Store, brand: Brand, topic: Topic, preferred: Set
     edition.without(edition.features),
     store,
   )
-  if topics_with(app, store, brand, kept).has(topic) { return :unavoidable }
+  if discloses_with(app, store, brand, kept, topic) { return :unavoidable }
   features = Set.of(brand.features.sorted_by(feature => preferred.has(feature))).keys()
   for at, feature in features {
     invariant not Edition { ..edition, features: kept }.discloses(store, topic)
@@ -383,7 +399,7 @@ fn joint_drop(app: App, store: Store, brand: Brand, topic: Topic, preferred: Set
     proof keeping_more_discloses_more(edition, store, topic, kept, feature)
     spec before = kept
     kept.push(feature)
-    if topics_with(app, store, brand, kept).has(topic) {
+    if discloses_with(app, store, brand, kept, topic) {
       kept.truncate(kept.size - 1)
 
       // The feature is the one that brought the topic back.

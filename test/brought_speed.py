@@ -50,11 +50,15 @@ def drops(app, store, services):
     return advice, os.times().children_user - start
 
 
-def timely_advice(title, app, store):
-    advice, brought = drops(app, store, [])
-    _, listed = drops(app, store, SERVICES)
-    print(f"{title}: {brought:.2f} s if brought, {listed:.2f} s if listed")
-    assert brought <= 2 * listed + 0.2, title
+def timely_advice(title, app, store, runs=1):
+    """Brought services take two searches for each joint drop, so they may take twice as long."""
+    brought, listed = [], []
+    for _ in range(runs):
+        advice, seconds = drops(app, store, [])
+        brought.append(seconds)
+        listed.append(drops(app, store, SERVICES)[1])
+    print(f"{title}: {min(brought):.2f} s if brought, {min(listed):.2f} s if listed")
+    assert min(brought) <= 2 * min(listed) + 0.2, title
     return advice
 
 
@@ -80,10 +84,10 @@ def other_shapes():
     app["modules"]["hub"] |= {"runs": "outside", "purposes": ["hosting"]}
     timely_advice("made in steps, by a service", app, store | {"exempt_purposes": ["hosting"]})
 
-    # With no links to follow, the joint drops are most of the time.
+    # With no links to follow, the joint drops are most of the time, and one run is too short to trust.
     app, store = hub_app(made[:3])
     app["data"]["d0"] = "plain"
-    timely_advice("no identifier", app, store)
+    timely_advice("no identifier", app, store, runs=5)
 
 
 with tempfile.TemporaryDirectory() as scratch:
