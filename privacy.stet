@@ -69,14 +69,14 @@ pub fn Labeler.new(take app: App, take store: Store) -> Labeler fails Refusal {
     identical(result.app, old app) and identical(result.store, old store)
   }
 
-  validate_steps(app) catch e { fail Refusal.bad_app(e) }
+  held = validate_steps(app) catch e { fail Refusal.bad_app(e) }
   store.validate(app) catch e { fail Refusal.bad_store(e) }
   if store.asks(:shared) or store.asks(:tracking) {
     app.validate_parties() catch e { fail Refusal.bad_app(e) }
   }
 
   // This comes last, so that any other slip is the one that's named.
-  validate_services(app) catch e { fail Refusal.bad_app(e) }
+  validate_services(app, held) catch e { fail Refusal.bad_app(e) }
   Labeler { app, store }
 }
 

@@ -131,24 +131,31 @@ spec fn App.knows_all(self, names: [Text]) -> Bool {
 pub fn App.validate(self) fails Invalid {
   claim succeeds == @is_valid()
 
-  validate_steps(self)
-  validate_services(self)
+  validate_services(self, validate_steps(self))
 }
 
 // These two halves of `validate` aren't methods, so that the library's callers aren't offered them.
-pub fn validate_steps(app: App) fails Invalid {
+// The first returns where data gets to with every feature and service on.
+pub fn validate_steps(app: App) -> Reach fails Invalid {
   claim succeeds == has_valid_steps(app)
+  claim if succeeds { is_whole_reach(result, app) }
 
   app.validate_form()
-  app.validate_supply()
+  everything = Set.of(app.modules.keys())
+  spec whole = Edition.whole(app)
+  prove every name: Text { everything.has(name) == whole.is_on(name) }
+  proof holding_goes_by_what_is_on(whole, app, everything)
+  held = holdings(app, everything)
+  app.validate_supply(held)
+  held
 }
 
-pub fn validate_services(app: App) fails Invalid {
-  proved require has_valid_steps(app)
+pub fn validate_services(app: App, held: Reach) fails Invalid {
+  proved require has_valid_steps(app) and is_whole_reach(held, app)
 
   claim succeeds == app.is_valid()
 
-  holders = Set.of(app.whole_holdings().arrivals.keys().map(place => place.module))
+  holders = Set.of(held.arrivals.map((place, _) => place.module))
   for name, module in app.modules {
     if module.runs is :outside and not holders.has(name) {
       fail invalid("service '{name}' can never hold data: say which module sends it some")
@@ -169,25 +176,15 @@ pub fn App.validate_parties(self) fails Invalid {
   }
 }
 
-// Finds where data gets to with every feature and service on.
-fn App.whole_holdings(self) -> Reach {
-  proved require @is_well_formed()
-
-  claim every place: Place { result.has(place) == Edition.whole(self).holds(place) }
-
-  everything = Set.of(@modules.keys())
-  spec whole = Edition.whole(self)
-  prove every name: Text { everything.has(name) == whole.is_on(name) }
-  proof holding_goes_by_what_is_on(whole, self, everything)
-  holdings(self, everything)
+spec fn is_whole_reach(held: Reach, app: App) -> Bool {
+  every place: Place { held.has(place) == Edition.whole(app).holds(place) }
 }
 
-fn App.validate_supply(self) fails Invalid {
-  proved require @is_well_formed()
+fn App.validate_supply(self, held: Reach) fails Invalid {
+  proved require is_whole_reach(held, self)
 
   claim succeeds == @is_supplied()
 
-  held = @whole_holdings()
   for name, module in @modules {
     for combination in module.combines { validate_held(held, name, "combines", combination.data) }
     for send in module.sends { validate_held(held, name, "sends", send.data) }
