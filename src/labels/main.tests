@@ -145,6 +145,7 @@ test "drops says what to remove for each disclosure" with scenarios {
             to unlink it, remove accounts
           Product Interaction for Analytics
             it stays even with no features
+            to drop it, remove service metrics
             to unlink it, remove accounts
           Crash Data for App Functionality
             it stays even with no features
@@ -244,6 +245,7 @@ test "drops offers every feature that's enough by itself" with scenarios {
     expect run_command("drops app store x").stdout.contains("""
         Product Interaction for Analytics
           it stays even with no features
+          to drop it, remove service metrics
           to unlink it, remove accounts or shop
         Advertising Data for Third-Party Advertising
           to drop it, remove shop or ads
@@ -1022,5 +1024,40 @@ test "any other slip in the app or the store is named before a service with no d
     expect_refusal(app, store, "store: data 'account_id' is neither covered nor exempt")
     app.modules["network"].sends.push(Send { data: ["position"], to: "backend" })
     expect_refusal(app, store, "app: module 'network' sends 'position', which it can never hold")
+  })
+}
+
+// The pharmacy's advice on Product Interaction, if it lists these services.
+fn advice_on_taps(app: App, services: List<Text>) -> List<Text> {
+  advice = answered("drops", app, samples.store(), Brand { ..pharmacy(), services })
+  after = advice.cut_text("Product Interaction for Analytics\n").1 else panic("it's on the label")
+  after.cut_text("\n    to unlink it").0.lines().map(line => copy line.trim())
+}
+
+test "drops names each service that the data has to pass, once, in the brand's order"
+    with scenarios {
+  with_examples(() => {
+    var app = samples.app()
+    app.modules["events"].sends[0].to = "maps"
+    app.modules["maps"].sends.push(Send { data: ["taps"], to: "metrics" })
+    expect advice_on_taps(app, ["metrics", "ad_network", "maps", "metrics"])
+      == ["it stays even with no features", "to drop it, remove service metrics or service maps"]
+
+    // The pharmacy's basket is now a way around maps.
+    app.modules["basket"].collects.push("taps")
+    app.modules["basket"].sends.push(Send { data: ["taps"], to: "metrics" })
+    expect advice_on_taps(app, ["maps", "metrics"])
+      == ["it stays even with no features", "to drop it, remove service metrics"]
+  })
+}
+
+test "drops names no service that would stay on" with scenarios {
+  with_examples(() => {
+    var brought = samples.app(), always_on = samples.app()
+    brought.features["coupons"].push("metrics")
+    always_on.modules["metrics"].always_on = true
+    for app in [brought, always_on] {
+      expect advice_on_taps(app, ["metrics"]) == ["it stays even with no features"]
+    }
   })
 }
