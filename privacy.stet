@@ -245,6 +245,28 @@ pub proof fn taking_the_advice_works(
   prove not after.discloses(labeler.store, removal.topic)
 }
 
+// The same goes for one who removes a service that the advice names.
+pub proof fn removing_a_named_service_works(
+  labeler: Labeler,
+  brand: Brand,
+  removal: Removal,
+  gone: Text,
+  smaller: Brand,
+) {
+  require labeler.removals(brand) returns advice and advice.has(removal)
+  require every feature in smaller.features { brand.features.has(feature) }
+  require every service in smaller.services { brand.services.has(service) }
+  require removal.dropping_services.has(gone) and not smaller.services.has(gone)
+
+  claim not labeler.label(smaller).has(removal.topic)
+
+  before = Edition.of(labeler.app, brand)
+  after = Edition.of(labeler.app, smaller)
+  prove is_right(removal, before, labeler.store)
+  prove not before.without_service(gone).discloses(labeler.store, removal.topic)
+  more_modules_disclose_more(after, before.without_service(gone), labeler.store)
+}
+
 // Nor are they left sharing or tracking, if they take the advice to stop that.
 pub proof fn taking_the_advice_to_stop_works(
   labeler: Labeler,

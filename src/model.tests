@@ -156,6 +156,14 @@ pub fn bringing_world(seed: u64) -> World {
   world
 }
 
+// A world in which data leaves the phone even with no features, and a feature may bring a service.
+pub fn always_on_world(seed: u64) -> World {
+  var world = random_world(seed), rng = random.new(seed +% 4)
+  for name in some_of(edit rng, phone_modules, 40) { world.app.modules[name].always_on = true }
+  world.app.features["f1"].append(some_of(edit rng, services, 15))
+  world
+}
+
 // The same world, once the brand has put what its features bring at the end of its own services.
 pub fn World.with_services_listed(self) -> World {
   brought =
@@ -200,7 +208,13 @@ pub fn world_with_forgotten_sends(seed: u64) -> World {
 
 // One world of each kind.
 pub fn worlds(seed: u64) -> List<World> {
-  [random_world(seed), layered_world(seed), third_party_world(seed), bringing_world(seed)]
+  [
+    random_world(seed),
+    layered_world(seed),
+    third_party_world(seed),
+    bringing_world(seed),
+    always_on_world(seed),
+  ]
 }
 
 pub fn World.is_on(self, name: Text) -> Bool {

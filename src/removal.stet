@@ -20,6 +20,9 @@ pub data Removal {
   unlinking: List<Text>,  // Removing any one of these keeps the disclosure, but ends its link.
   stop_sharing: Stop? = none,  // This is none if it isn't shared.
   stop_tracking: Stop? = none,  // This is none if it isn't tracking.
+
+  // Removing any one of these drops the disclosure. It's empty unless `drop` is :unavoidable.
+  dropping_services: List<Text> = [],
 }
 
 // Removing any one of these is enough. If both lists are empty, no one removal is.
@@ -33,6 +36,11 @@ pub type Drop =
 // Whether removing this feature alone takes the topic off the label.
 spec fn drops(edition: Edition, store: Store, topic: Topic, feature: Text) -> Bool {
   edition.features.has(feature) and not edition.without([feature]).discloses(store, topic)
+}
+
+// Whether taking this service alone off the brand's list does, with every feature kept.
+spec fn service_drops(edition: Edition, store: Store, topic: Topic, service: Text) -> Bool {
+  edition.services.has(service) and not edition.without_service(service).discloses(store, topic)
 }
 
 spec fn unlinks(edition: Edition, store: Store, topic: Topic, feature: Text) -> Bool {
@@ -91,6 +99,10 @@ pub spec fn is_right(removal: Removal, edition: Edition, store: Store) -> Bool {
     and (every feature: Text {
       (removal.drop is :any_of(named) and named.has(feature))
         == drops(edition, store, removal.topic, feature)
+    })
+    and (every service: Text {
+      removal.dropping_services.has(service)
+        == (removal.drop is :unavoidable and service_drops(edition, store, removal.topic, service))
     })
     and is_right_stop(removal.stop_sharing, edition, store, removal.topic, :shared)
     and is_right_stop(removal.stop_tracking, edition, store, removal.topic, :tracking)

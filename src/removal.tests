@@ -69,6 +69,7 @@ fn expect_true_advice(world: World) {
     expect removal.unlinking == features.filter(
       feature => label[topic] and world.label_without([feature]).get(topic) == false
     )
+    expect removal.dropping_services == world.dropping_services(topic)
     match removal.drop {
       :any_of(named) => expect named == dropping and not named.is_empty()
       :unavoidable => expect dropping.is_empty() and world.label_without(features).has(topic)
@@ -80,6 +81,21 @@ fn expect_true_advice(world: World) {
       }
     }
   }
+}
+
+fn World.dropping_services(self, topic: Topic) -> List<Text> {
+  if not @label_without(@brand.features).has(topic) { return [] }
+  @brand.services.filter(removed => {
+    services = @brand.services.filter(service => service != removed)
+    not World { ..self, brand: Brand { ..@brand, services } }.label().has(topic)
+  })
+}
+
+test "where no features drop a topic, the random apps often have none, one and several services that do" {
+  worlds = List.filled_by(200, seed => model.always_on_world(u64(seed)))
+  found = worlds.flat_map(world => removals(world.app, world.store, world.brand))
+  counts = found.filter(each => each.drop is :unavoidable).map(each => each.dropping_services.size)
+  for count in 0..=2 { expect counts.count(other => other == count) >= 20 }
 }
 
 fn World.stop(self, topic: Topic, mark: Mark) -> Stop? {

@@ -47,6 +47,9 @@ fn read_removals(lines: [Text]) -> List<Removal> {
     if line.cut_text(" for ") is (data_type, some(purpose)) {
       topic = Topic { data_type, purpose }
       removals.push(Removal { topic, drop: read_drop(lines[at + 1]), unlinking: [] })
+    } else if line.strip_prefix("  to drop it, remove service ") is some(names) {
+      expect lines[at - 1] == "  it stays even with no features"
+      removals[removals.size - 1].dropping_services = read_names(names, " or service ")
     } else if line.strip_prefix("  to unlink it, remove ") is some(names) {
       removals[removals.size - 1].unlinking = read_names(names, " or ")
     } else if read_stop(line, "sharing") is some(stop) {
