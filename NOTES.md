@@ -21,6 +21,7 @@ features". Wherever the advice for the brand that lists it is also right for thi
 6. A client's declarations pass only if they say exactly what the label says. That includes sharing
    and tracking, where the store asks.
 7. If we say that removing a feature drops a disclosure, it does, and no such feature is left out.
+   The same goes for the brand's services, where a disclosure stays even with no features.
 8. No app gets an answer if a send or a combination lists data that its module wouldn't hold even
    with every feature and service on, or if one of its services would then hold no data. Data that
    only some brands supply is fine, and so is a service that gets nothing in just some brands.
@@ -83,6 +84,7 @@ features". Wherever the advice for the brand that lists it is also right for thi
   since that's the one to mend. `"third_party": null` is the same as leaving it out.
 - A disclosure's findings come in this order: links, sharing, tracking, `repeated`. Each is listed
   once, if any of its declarations is wrong in that way.
-- To stop sharing or tracking, `drops` tries only single removals. It names features and then services,
-  each once, in the brand's order. A service that's always on, or that one of the brand's features
+- To stop sharing or tracking, `drops` tries only single removals, and names features and then services.
+  To drop a disclosure that stays with no features, it tries single services, with every feature kept.
+  Each is named once, in the brand's order. A service that's always on, or that one of the brand's features
   brings, is never named, even if the brand lists it, since taking it off the list wouldn't turn it off.

@@ -15,7 +15,7 @@ also says what's shared with other companies and what's used to track people.
 |-|-|
 | `label` | each data type and purpose, whether it's linked to a person, shared or tracking, and the paths behind that |
 | `check` | declarations that are missing, needless or repeated, and links, sharing and tracking that are missing or needless |
-| `drops` | the features to remove to drop each disclosure, or to end its link, and the features or services to remove to stop its sharing or tracking |
+| `drops` | the features to remove to drop each disclosure, or to end its link, the services to remove if it stays even with no features, and the features or services to remove to stop its sharing or tracking |
 | `trace` | whether each kind of data leaves the phone, and where it's linked |
 
 The exit code is 0, or 1 if `check` found something, 2 for bad input and 3 if output was lost.
@@ -129,7 +129,8 @@ uses no files. Build an `App`, a `Store` and a `Brand` as records, or read them 
     }
 
 A `Disclosure` has its evidence in `shared` and `tracking`, and a `Removal` has its advice in
-`stop_sharing` and `stop_tracking`. Each is none where it doesn't apply.
+`stop_sharing` and `stop_tracking`. Each is none where it doesn't apply. If its `drop` is `:unavoidable`,
+the disclosure stays even with no features, but removing any one of its `dropping_services` drops it.
 
 ## What's proved
 
@@ -156,6 +157,7 @@ These hold of what `Labeler` returns, for every app, store and brand:
   whose removal alone would drop it, and exactly those whose removal would keep it but end its link.
   If no one feature is enough, it names a set that is, with none to spare. Or it says that the
   disclosure stays even with no features, which is true while the brand lists the same services.
+  Then, and only then, it names exactly the entries in `services` whose removal alone would drop it.
   A brand that takes the advice to drop a disclosure gets a label without it.
 - **Stopping sharing or tracking.** `drops` names exactly the entries in the brand's own `features` and
   `services` whose removal alone would stop it, and a brand that removes one gets a label without that

@@ -157,11 +157,19 @@ pub fn bringing_world(seed: u64) -> World {
 }
 
 // A world in which data leaves the phone even with no features, and a feature may bring a service.
+// The store exempts s2, which is the main way to s3, so a disclosure often depends on both.
 pub fn always_on_world(seed: u64) -> World {
-  var world = random_world(seed), rng = random.new(seed +% 4)
-  for name in some_of(edit rng, phone_modules, 40) { world.app.modules[name].always_on = true }
+  var world = draft_world(seed), rng = random.new(seed +% 4)
+  for name in phone_modules {
+    edit module = world.app.modules[name]
+    module.always_on = rng.below(2) == 0
+    module.sends.retain(send => send.to != "s3")
+  }
+
+  world.app.modules["s2"].sends.push(Send { data: all_data, to: "s3" })
+  world.app.modules["s2"].purposes = ["r"]
   world.app.features["f1"].append(some_of(edit rng, services, 15))
-  world
+  world.without_slips()
 }
 
 // The same world, once the brand has put what its features bring at the end of its own services.

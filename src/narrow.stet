@@ -12,11 +12,7 @@ import ./trace { Trace, is_real_path }
 // Keeps what moves the topic's data and whatever that's made from. That data gets to the same
 // places as before, but its links may be lost.
 pub fn narrowed(traced: Trace, store: Store, topic: Topic) -> App {
-  claim every edition: Edition {
-    if is_within(edition, traced) {
-      Edition { ..edition, app: result }.discloses(store, topic) == edition.discloses(store, topic)
-    }
-  }
+  claim keeps_the_topic(result, traced, store, topic)
 
   app = traced.app
   needed = with_ingredients(app, store.data_types[topic.data_type])
@@ -88,6 +84,14 @@ fn narrowed_module(module: Module, needed: Set<Text>) -> Module {
       data = send.data.filter(name => needed.has(name))
       if data.is_empty() { none } else { Send { data, to: send.to, unlinked_by: send.unlinked_by } }
     }),
+  }
+}
+
+pub spec fn keeps_the_topic(cut: App, traced: Trace, store: Store, topic: Topic) -> Bool {
+  every edition: Edition {
+    if is_within(edition, traced) {
+      Edition { ..edition, app: cut }.discloses(store, topic) == edition.discloses(store, topic)
+    }
   }
 }
 

@@ -1,5 +1,5 @@
-// Names the features whose removal would drop a disclosure, and the features and services whose
-// removal would stop its sharing or tracking, by tracing the brand without them.
+// Names the features and services whose removal would drop a disclosure, or stop its sharing or
+// tracking, by tracing the brand without them.
 part proofs/removal
 
 import ./app { App }
@@ -10,8 +10,9 @@ import ./edition {
 }
 import ./label { grounds }
 import ./marks { marked }
-import ./narrow { is_within, narrowed }
-import ./trace { Trace, holdings, trace }
+import ./narrow { is_within, keeps_the_topic, narrowed }
+import ./reach { Route }
+import ./trace { Trace, holdings, is_real_path, trace }
 import ./hops { Place }
 
 pub data Removal {
@@ -184,15 +185,20 @@ fn discloses_with(app: App, store: Store, brand: Brand, features: [Text], topic:
   smaller = Brand { name: brand.name, features, services: brand.services }
   enabled = smaller.enabled_modules(app)
   proof holding_goes_by_what_is_on(edition, app, enabled)
-  calling = enabled.keys().flat_map(name => store.places_for(app, name, topic))
-  prove every place: Place {
-    calling.has(place) == (enabled.has(place.module) and store.calls_for(app, place, topic))
-  }
+  calling = calling_places(app, store, enabled, topic)
 
   // A joint drop can keep most of the app on if it leaves these services off, so this saves a lot.
   if calling.is_empty() { return false }
   held = holdings(app, enabled)
   calling.any(place => held.has(place))
+}
+
+fn calling_places(app: App, store: Store, enabled: Set<Text>, topic: Topic) -> List<Place> {
+  claim every place: Place {
+    result.has(place) == (enabled.has(place.module) and store.calls_for(app, place, topic))
+  }
+
+  enabled.keys().flat_map(name => store.places_for(app, name, topic))
 }
 
 fn outline_without_feature(app: App, store: Store, brand: Brand, feature: Text) -> Outline {
@@ -206,9 +212,12 @@ fn outline_without_feature(app: App, store: Store, brand: Brand, feature: Text) 
 fn outline_without_service(app: App, store: Store, brand: Brand, service: Text) -> Outline {
   claim is_outline_of(result, Edition.of(app, brand).without_service(service), store)
 
+  outline(trace(app, brand_without_service(brand, service).enabled_modules(app)), store)
+}
+
+fn brand_without_service(brand: Brand, service: Text) -> Brand {
   services = brand.services.filter(other => other != service)
-  smaller = Brand { name: brand.name, features: brand.features, services }
-  outline(trace(app, smaller.enabled_modules(app)), store)
+  Brand { name: brand.name, features: brand.features, services }
 }
 
 // A brand's outline, and what's left of it after each single removal, in the brand's order.
@@ -338,7 +347,61 @@ fn removal_for(
   cut = narrowed(traced, store, topic)
   drop = joint_drop(cut, store, brand, topic, joint_drop_if_listed(cut, store, brand, topic))
   proof a_drop_carries_over(edition, traced, cut, store, topic, drop)
-  Removal { topic, drop, unlinking, stop_sharing, stop_tracking }
+  dropping_services: List<Text> = if drop is :unavoidable {
+    services_dropping(traced, cut, store, brand, topic)
+  } else {
+    []
+  }
+
+  Removal { topic, drop, unlinking, stop_sharing, stop_tracking, dropping_services }
+}
+
+// Such a service is on every path to the topic, so only those on one path need to be tried.
+fn services_dropping(
+  traced: Trace,
+  cut: App,
+  store: Store,
+  brand: Brand,
+  topic: Topic,
+) -> List<Text> {
+  spec edition = Edition.of(traced.app, brand)
+
+  proved require edition.is_traced_by(traced) and edition.discloses(store, topic)
+  proved require keeps_the_topic(cut, traced, store, topic)
+
+  claim every service: Text {
+    result.has(service) == service_drops(edition, store, topic, service)
+  }
+
+  proof a_trace_is_exact(edition, traced)
+  calling = calling_places(traced.app, store, traced.enabled, topic)
+  end = calling.first_where(place => traced.holds(place)) else panic("the topic is on the label")
+  path = traced.path_to(end)
+  passed = modules_on(path)
+  var dropping = List<Text>()
+  for at, service in brand.services {
+    invariant every other: Text {
+      dropping.has(other)
+        == (brand.services[..at].has(other) and service_drops(edition, store, topic, other))
+    }
+
+    if not passed.has(service) {
+      proof a_path_outlasts_other_services(edition, traced, path, end, service)
+      continue
+    }
+
+    prove is_within(edition.without_service(service), traced)
+    smaller = brand_without_service(brand, service)
+    if not discloses_with(cut, store, smaller, smaller.features, topic) {
+      dropping.push_unique(service)
+    }
+  }
+
+  dropping
+}
+
+fn modules_on(path: Route) -> Set<Text> {
+  Set.of(path.hops.map(hop => hop.to.module) + [path.start.module])
 }
 
 fn stop_for(outlines: Outlines, topic: Topic, mark: Mark) -> Stop? {

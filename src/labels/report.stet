@@ -63,6 +63,10 @@ pub fn removal_lines(removals: [Removal]) -> List<Text> {
   for removal in removals {
     lines.push(title(removal.topic))
     lines.push("  {advice(removal.drop)}")
+    if not removal.dropping_services.is_empty() {
+      lines.push("  to drop it, remove {as_services(removal.dropping_services).join(" or ")}")
+    }
+
     if not removal.unlinking.is_empty() {
       lines.push("  to unlink it, remove {removal.unlinking.join(" or ")}")
     }
@@ -83,10 +87,12 @@ fn advice(drop: Drop) -> Text {
 }
 
 fn advice_to_stop(activity: Str, stop: Stop) -> Text {
-  names = stop.features + stop.services.map(service => "service {service}")
+  names = stop.features + as_services(stop.services)
   if names.is_empty() { return "no one removal stops {activity}" }
   "to stop {activity}, remove {names.join(" or ")}"
 }
+
+fn as_services(names: [Text]) -> List<Text> { names.map(name => "service {name}") }
 
 pub fn fate_lines(fates: Map<Text, Fate>) -> List<Text> {
   if fates.is_empty() { return ["Nothing is collected."] }

@@ -1,4 +1,5 @@
-// Why a joint drop is right. Each lemma rests on more modules never meaning fewer disclosures.
+// Why the advice on dropping is right. Most of it rests on more modules never meaning fewer
+// disclosures.
 part of removal
 
 // The feature turns on none of this app's modules, as can happen once it's cut down.
@@ -90,11 +91,7 @@ proof fn a_drop_carries_over(
 
   require edition.is_traced_by(traced) and edition.discloses(store, topic)
   require every feature: Text { not drops(edition, store, topic, feature) }
-  require every other: Edition {
-    if is_within(other, traced) {
-      Edition { ..other, app: cut }.discloses(store, topic) == other.discloses(store, topic)
-    }
-  }
+  require keeps_the_topic(cut, traced, store, topic)
 
   claim if is_unavoidable(small, store, topic) { is_unavoidable(edition, store, topic) }
   claim if drop is :all_of(named) and drop_together(small, store, topic, named) {
@@ -111,4 +108,20 @@ proof fn a_drop_carries_over(
 
     together_means_several(edition, store, topic, named)
   }
+}
+
+proof fn a_path_outlasts_other_services(
+  edition: Edition,
+  traced: Trace,
+  path: Route,
+  end: Place,
+  service: Text,
+) {
+  require edition.is_traced_by(traced) and is_real_path(traced.app, traced.enabled, path, end)
+  require path.start.module != service and every hop in path.hops { hop.to.module != service }
+
+  claim edition.without_service(service).holds(end)
+
+  prove every hop in path.hops { hop.from.module != service }
+  prove edition.without_service(service).has_path(path, end)
 }
