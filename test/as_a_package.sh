@@ -86,3 +86,45 @@ END
 if stet run 2> refusal; then exit 1; fi
 cat refusal
 grep -q "data 'place' is neither covered nor exempt" refusal
+
+# A misspelled feature doesn't end a caller who asks what it brings, if that's offered at all.
+cat > src/main.stet <<'END'
+import agency/privacy { App, Brand }
+
+fn main() {
+  brand = Brand { name: "B", features: ["nope"], services: [] }
+  _ = brand.brought_services(App { data: Map(), modules: Map() })
+}
+END
+
+if stet doc agency/privacy.Brand | grep -q brought_services; then
+  stet run 2>&1 | tee refusal
+  grep -q "unknown feature 'nope'" refusal
+fi
+
+# Each other question about that brand gets an answer, or a refusal that can be caught.
+cat > src/main.stet <<'END'
+import agency/privacy { App, Brand, Labeler, Store }
+
+fn main() {
+  app = App { data: Map(), modules: Map() }
+  brand = Brand { name: "B", features: ["nope"], services: [] }
+  labeler = Labeler(app, Store { name: "Store", data_types: Map(), purposes: Map() })
+  Console.print("{brand.enabled_modules(app).size} modules")
+  brand.validate(app) catch e { Console.print("validate: {e}") }
+  _ = labeler.label(brand) catch e { Console.print("label: {e}") }
+  _ = labeler.check(brand) catch e { Console.print("check: {e}") }
+  _ = labeler.removals(brand) catch e { Console.print("removals: {e}") }
+  _ = labeler.fates(brand) catch e { Console.print("fates: {e}") }
+}
+END
+
+stet run > answers
+diff - answers <<'END'
+0 modules
+validate: unknown feature 'nope'
+label: unknown feature 'nope'
+check: unknown feature 'nope'
+removals: unknown feature 'nope'
+fates: unknown feature 'nope'
+END
