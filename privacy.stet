@@ -1,6 +1,9 @@
 // The library's entry point. A Labeler answers for any brand of one app, in one store's words.
 pub module
 
+// No slip in a description may end the caller's program. This covers the modules in src/ too.
+must only panic explicitly
+
 import ./src/app { validate_services, validate_steps }
 import ./src/audit { findings, is_true, says_exactly }
 import ./src/brand { any_turns_on }
