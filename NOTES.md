@@ -38,6 +38,7 @@ features". Wherever the advice for the brand that lists it is also right for thi
     brings, or leaves it out.
 14. A service contributes nothing unless it's always on, the brand lists it, or one of the brand's
     features brings it.
+15. No slip in a brand crashes a caller of the library.
 
 ## Other rules
 - A label has only what reaches an outside service, and says whether it's linked there. Data that

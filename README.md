@@ -175,6 +175,7 @@ These hold of what `Labeler` returns, for every app, store and brand:
     tracking purpose that isn't the store's.
   - In a brand: an unknown feature or service. A misspelled declaration isn't refused: `check` calls it
     needless, or ignores it if it's the store's name that's misspelled.
+- **No crashes.** No method of `Labeler` or `Brand` that a caller can use panics, whatever it's given.
 
 A label is a map keyed by data type and purpose, so it can't list a pair twice.
 
@@ -182,8 +183,8 @@ A label is a map keyed by data type and purpose, so it can't list a pair twice.
 
 - They begin at the `App`, `Store` and `Brand` records and end at `Labeler`'s answers. They don't
   cover the JSON or the command.
-- They're about calls that return. That a call ends, and doesn't panic, is only tested. Lookups that
-  ought never to miss, such as of a topic's place in the store's order, are checked at run time.
+- They're about calls that return. That a call ends, and has enough memory, is only tested. They
+  take it that Stet's own libraries work as they say.
 - They rest on definitions: of a step in [src/hops.stet](src/hops.stet), of what a store asks for in
   [src/definitions.stet](src/definitions.stet), and of paths and links in
   [src/edition.stet](src/edition.stet). To test those, links, labels, marks, advice and refused apps are

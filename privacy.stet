@@ -1,9 +1,6 @@
 // The library's entry point. A Labeler answers for any brand of one app, in one store's words.
 pub module
 
-// No slip in a description may end the caller's program. This covers the modules in src/ too.
-must only panic explicitly
-
 import ./src/app { validate_services, validate_steps }
 import ./src/audit { findings, is_true, says_exactly }
 import ./src/brand { any_turns_on }
@@ -64,6 +61,7 @@ pub Refusal is Shown {
 }
 
 pub fn Labeler.new(take app: App, take store: Store) -> Labeler fails Refusal {
+  claim never panics
   claim succeeds
     == ((old app).is_valid()
       and (old store).is_valid(old app)
@@ -93,6 +91,7 @@ fn Labeler.trace(self, brand: Brand) -> Trace {
 }
 
 pub fn Labeler.fates(self, brand: Brand) -> Map<Text, Fate> fails Invalid {
+  claim never panics
   claim succeeds == brand.is_valid(@app)
   claim if succeeds { identical(result, fates(@trace(brand))) }
 
@@ -103,6 +102,7 @@ pub fn Labeler.label(self, brand: Brand) -> Label fails Invalid {
   spec enabled = brand.enabled_modules(@app)
   spec edition = Edition.of(@app, brand)
 
+  claim never panics
   claim succeeds == brand.is_valid(@app)
 
   // Every disclosure has a real path through the brand's modules.
@@ -180,6 +180,7 @@ pub data Audit { label: Label, findings: List<Finding> }
 pub fn Labeler.check(self, brand: Brand) -> Audit fails Invalid {
   spec declared = brand.declared.get(@store.name) else []
 
+  claim never panics
   claim succeeds == brand.is_valid(@app)
   claim if succeeds { identical(result.label, @label(brand)) }
   claim if succeeds {
@@ -199,6 +200,7 @@ pub fn Labeler.check(self, brand: Brand) -> Audit fails Invalid {
 pub fn Labeler.removals(self, brand: Brand) -> List<Removal> fails Invalid {
   spec edition = Edition.of(@app, brand)
 
+  claim never panics
   claim succeeds == brand.is_valid(@app)
   claim if succeeds {
     every topic: Topic {

@@ -14,12 +14,17 @@ pub data Brand {
 pub Brand is Json
 
 pub spec fn Brand.is_valid(self, app: App) -> Bool {
-  (every feature in @features { app.features.has(feature) }) and every name in @services {
+  @has_known_features(app) and every name in @services {
     app.modules.get(name) is some(module) and module.runs is :outside
   }
 }
 
+internal spec fn Brand.has_known_features(self, app: App) -> Bool {
+  every feature in @features { app.features.has(feature) }
+}
+
 pub fn Brand.validate(self, app: App) fails Invalid {
+  claim never panics
   claim succeeds == @is_valid(app)
 
   for feature in @features {
@@ -41,6 +46,7 @@ pub spec fn any_turns_on(app: App, features: [Text], name: Text) -> Bool {
 }
 
 pub fn Brand.enabled_modules(self, app: App) -> Set<Text> {
+  claim never panics
   claim every name: Text { result.has(name) == @enables(app, name) }
 
   // They're in the app's order, so no answer can depend on why a module is on.
@@ -64,7 +70,9 @@ pub fn Brand.enabled_modules(self, app: App) -> Set<Text> {
 }
 
 // The services that the brand has only because its features bring them.
-pub fn Brand.brought_services(self, app: App) -> List<Text> {
+internal fn Brand.brought_services(self, app: App) -> List<Text> {
+  proved require @has_known_features(app)
+
   listed = Set.of(@services)
   var brought = Set<Text>()
   for feature in @features {

@@ -184,6 +184,8 @@ fn covering(terms: Map<Text, List<Text>>, name: Text) -> List<Text> {
 
 // A key that sorts the store's own topics as its definitions list them.
 internal fn Store.rank(self, topic: Topic) -> (Int, Int) {
+  proved require @data_types.has(topic.data_type) and @purposes.has(topic.purpose)
+
   data_type = @data_types.position(topic.data_type) else panic("the type is one of the store's")
   purpose = @purposes.position(topic.purpose) else panic("the purpose is one of the store's")
   (data_type, purpose)

@@ -103,10 +103,14 @@ pub fn derive(traced: Trace, store: Store) -> Label {
 }
 
 fn sharing_at(traced: Trace, place: Place) -> Sharing {
+  proved require traced.holds(place)
+
   Sharing { place, path: traced.path_to(place) }
 }
 
 fn tracking_at(traced: Trace, place: Place) -> Tracking {
+  proved require traced.is_linked(place)
+
   link = traced.link_to(place) else panic("data is linked where it's used to track")
   Tracking { place, path: traced.path_to(place), link }
 }

@@ -12,7 +12,11 @@ import ./trace { Trace, is_real_path }
 // Keeps what moves the topic's data and whatever that's made from. That data gets to the same
 // places as before, but its links may be lost.
 pub fn narrowed(traced: Trace, store: Store, topic: Topic) -> App {
+  proved require store.data_types.has(topic.data_type)
+  proved require every name in traced.enabled { traced.app.modules.has(name) }
+
   claim keeps_the_topic(result, traced, store, topic)
+  claim identical(result.features, traced.app.features)
 
   app = traced.app
   needed = with_ingredients(app, store.data_types[topic.data_type])

@@ -290,6 +290,8 @@ fn outlines_of(traced: Trace, store: Store, brand: Brand) -> Outlines {
 pub fn removals(app: App, store: Store, brand: Brand) -> List<Removal> {
   spec edition = Edition.of(app, brand)
 
+  proved require brand.has_known_features(app)
+
   claim every topic: Topic {
     result.any(removal => removal.topic == topic) == edition.discloses(store, topic)
   }
@@ -317,7 +319,7 @@ fn removal_for(
   spec edition = Edition.of(traced.app, brand)
 
   proved require edition.is_traced_by(traced) and edition.discloses(store, topic)
-  proved require are_outlines_of(outlines, edition, store)
+  proved require are_outlines_of(outlines, edition, store) and brand.has_known_features(traced.app)
 
   claim result.topic == topic and is_right(result, edition, store)
 
@@ -332,6 +334,10 @@ fn removal_for(
       unlinking.has(other) == (not _rest.has(other) and unlinks(edition, store, topic, other))
     }
 
+    // The feature drops the topic just if the outline without it lacks that.
+    prove edition.features.has(feature)
+      and is_outline_of(smaller, edition.without([feature]), store)
+    prove drops(edition, store, topic, feature) == not smaller.topics.has(topic)
     match smaller.topics.get(topic) {
       none => dropping.push(feature)
       some(stays_linked) => if is_linked and not stays_linked { unlinking.push(feature) }
@@ -423,6 +429,8 @@ fn stopping(without: Map<Text, Outline>, topic: Topic, mark: Mark) -> List<Text>
 // The features that a joint drop would name if the brand listed the services that they bring, or
 // none if there's nothing to list. Some may be needless, since a listed service outlasts them.
 fn joint_drop_if_listed(app: App, store: Store, brand: Brand, topic: Topic) -> Set<Text> {
+  proved require brand.has_known_features(app)
+
   brought = brand.brought_services(app)
   if brought.is_empty() { return Set() }
   listing = Brand { name: brand.name, features: brand.features, services: brand.services + brought }
@@ -435,6 +443,8 @@ fn joint_drop_if_listed(app: App, store: Store, brand: Brand, topic: Topic) -> S
 // Those in `preferred` are tried last, so that they're the ones named if several sets would do.
 fn joint_drop(app: App, store: Store, brand: Brand, topic: Topic, preferred: Set<Text>) -> Drop {
   spec edition = Edition.of(app, brand)
+
+  proved require brand.has_known_features(app)
 
   claim match result {
     :any_of(_) => false

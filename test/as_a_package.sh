@@ -87,22 +87,14 @@ if stet run 2> refusal; then exit 1; fi
 cat refusal
 grep -q "data 'place' is neither covered nor exempt" refusal
 
-# A misspelled feature doesn't end a caller who asks what it brings, if that's offered at all.
-cat > src/main.stet <<'END'
-import agency/privacy { App, Brand }
-
-fn main() {
-  brand = Brand { name: "B", features: ["nope"], services: [] }
-  _ = brand.brought_services(App { data: Map(), modules: Map() })
-}
+# Each question that's offered about a brand gets an answer, or a refusal that can be caught, even if
+# its feature is misspelled.
+stet doc agency/privacy.Brand | grep -o 'fn Brand\.[a-z_]*' > offered
+diff - offered <<'END'
+fn Brand.validate
+fn Brand.enabled_modules
 END
 
-if stet doc agency/privacy.Brand | grep -q brought_services; then
-  stet run 2>&1 | tee refusal
-  grep -q "unknown feature 'nope'" refusal
-fi
-
-# Each other question about that brand gets an answer, or a refusal that can be caught.
 cat > src/main.stet <<'END'
 import agency/privacy { App, Brand, Labeler, Store }
 
