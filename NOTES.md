@@ -1,14 +1,5 @@
 # Notes
 
-## Open question
-Is it right that `drops` sometimes departs from "just as if the brand had listed the service"? A listed
-service stays when a feature is removed, and a brought one goes with the last feature that brings it.
-So advice for a brand that listed it can leave out a feature that works, or say that a disclosure stays
-with no features when it doesn't. Rules 7 and 11 outrank the ticket, so there `drops` says what really
-happens when the brand's own file is edited. Say that coupons brings metrics, and a brand has coupons
-and no services. Product Interaction gets "to drop it, remove coupons", and not "it stays even with no
-features". Wherever the advice for the brand that lists it is also right for this one, it's the same.
-
 ## Rules that must always hold
 1. Every disclosure comes with a real path through enabled modules.
 2. Nothing that leaves the phone is left off the label, unless the store exempts it.
@@ -75,6 +66,8 @@ features". Wherever the advice for the brand that lists it is also right for thi
 - A brand with no declarations under the store's name has declared nothing. Declarations under
   another store's name are accepted, and ignored. A declaration in words that the store doesn't have
   is needless. Names have to match exactly.
+- `drops` says what happens when the brand's own file is edited. A listed service stays when a feature
+  is removed, and a brought one goes with the last feature that brings it.
 - Where no one feature drops a disclosure, `drops` names one set that does, from which no feature
   can be spared. A smaller set may exist. For ending a link, it tries only single features.
 - A label is in the store's order, and each path is a shortest one to the service that it names.

@@ -113,6 +113,15 @@ And `drops` adds:
 
 We go by a third party's stated purposes, and can't know what it really does with the data.
 
+## Limits
+
+In each of these ways, a label can say less than you'd expect:
+
+- A send to a service that's off is ignored without a warning.
+- Data that's sent apart to one company isn't linked, unless the description joins it there.
+- Made data is disclosed as its own type alone.
+- We trust `plain` and `unlinked_by`, so a hashed identifier must be described as an `identifier`.
+
 ## The library
 
 Add it to your project with `stet add DIR agency/privacy`, where DIR is this folder. Start from
@@ -155,9 +164,10 @@ These hold of what `Labeler` returns, for every app, store and brand:
   Otherwise the findings are exactly the differences and the repeats, each listed once.
 - **Dropping a disclosure.** `drops` advises on each disclosure once. It names exactly the features
   whose removal alone would drop it, and exactly those whose removal would keep it but end its link.
-  If no one feature is enough, it names a set that is, with none to spare. Or it says that the
-  disclosure stays even with no features, which is true while the brand lists the same services.
-  Then, and only then, it names exactly the entries in `services` whose removal alone would drop it.
+  If no one feature is enough, it names a set that is, with none to spare, though a smaller one may
+  exist. Or it says that the disclosure stays even with no features, which is true while the brand
+  lists the same services. Then, and only then, it names exactly the entries in `services` whose
+  removal alone would drop it.
   A brand that takes the advice to drop a disclosure gets a label without it.
 - **Stopping sharing or tracking.** `drops` names exactly the entries in the brand's own `features` and
   `services` whose removal alone would stop it, and a brand that removes one gets a label without that
