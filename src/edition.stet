@@ -118,6 +118,7 @@ pub proof fn holding_goes_by_what_is_on(edition: Edition, app: App, enabled: Set
   claim every place: Place {
     edition.holds(place) == any path: Route { is_real_path(app, enabled, path, place) }
   } by {
+    // The two have the same paths.
     prove every path: Route {
       is_real_path(app, enabled, path, place) == edition.has_path(path, place)
     }

@@ -469,7 +469,6 @@ fn joint_drop(app: App, store: Store, brand: Brand, topic: Topic, preferred: Set
   for at, feature in features {
     invariant not Edition { ..edition, features: kept }.discloses(store, topic)
     invariant every other in kept { features[..at].has(other) and not removed.has(other) }
-    invariant every other in removed { features[..at].has(other) }
 
     // This is why none of them can be spared.
     invariant every other in removed {

@@ -99,7 +99,6 @@ proof fn a_drop_carries_over(
   }
 
   if drop is :all_of(named) and drop_together(small, store, topic, named) {
-    prove is_within(edition.without(named), traced)
     prove every spared in named {
       edition.without(all_but(named, spared)).discloses(store, topic)
     } by {
