@@ -176,6 +176,31 @@ def long_chain_of_joins():
     assert run(2, "label", *files) == ""
 
 
+def many_listed_services():
+    """The phone always sends to each of many services, and just the first passes that on for ads."""
+    services = [f"s{i}" for i in range(CHAIN // 10)]
+    modules = {name: {"runs": "outside", "purposes": ["run"]} for name in services}
+    modules["s0"]["sends"] = [{"data": ["place"], "to": "network"}]
+    modules["network"] = {"runs": "outside", "purposes": ["ads"]}
+    sends = [{"data": ["place"], "to": name} for name in services]
+    modules["gps"] = {"runs": "phone", "always_on": True, "collects": ["place"], "sends": sends}
+    app = {"data": {"place": "plain"}, "modules": modules}
+    store = {"name": "S", "data_types": {"Place": ["place"]}, "purposes": {"Ads": ["ads"], "Running": ["run"]}}
+    brand = {"name": "B", "features": [], "services": services + ["network"]}
+    files = [save("listed services", app), save("store", store), save("brand", brand)]
+    assert run(0, "drops", *files).splitlines()[1:] == [
+        "  Place for Ads",
+        "    it stays even with no features",
+        "    to drop it, remove service s0 or service network",
+        "  Place for Running",
+        "    it stays even with no features",
+    ]
+
+    sends.pop()
+    save("listed services", app)
+    assert run(2, "drops", *files) == ""
+
+
 def lost_output():
     """A label that couldn't be written mustn't pass for a whole one."""
     files = [
@@ -195,4 +220,5 @@ with tempfile.TemporaryDirectory() as scratch:
     forty_brands(store_asks=True, features_bring=True)
     long_chain()
     long_chain_of_joins()
+    many_listed_services()
     lost_output()
