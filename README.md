@@ -167,8 +167,8 @@ These hold of what `Labeler` returns, for every app, store and brand:
   If no one feature is enough, it names a set that is, with none to spare, though a smaller one may
   exist. Or it says that the disclosure stays even with no features, which is true while the brand
   lists the same services. Then, and only then, it names exactly the entries in `services` whose
-  removal alone would drop it.
-  A brand that takes the advice to drop a disclosure gets a label without it.
+  removal alone would drop it. A brand that takes the advice to drop a disclosure gets a label
+  without it.
 - **Stopping sharing or tracking.** `drops` names exactly the entries in the brand's own `features` and
   `services` whose removal alone would stop it, and a brand that removes one gets a label without that
   mark. A service that's always on, or that one of the brand's features brings, is never named, even if

@@ -63,6 +63,7 @@ pub spec fn Edition.holds(self, place: Place) -> Bool {
 }
 
 // A link passes only between data that's really there, which for a message means at its sender too.
+// A join at the sender counts only if the message arrives.
 pub spec fn Edition.passes_link(self, hop: Hop) -> Bool {
   is_described(@app, hop)
     and hop.how is not :sent_unlinked(_)

@@ -8,12 +8,12 @@ import ./definitions { Mark, Store, Topic }
 import ./edition {
   Edition, a_trace_is_exact, holding_goes_by_what_is_on, more_modules_disclose_more,
 }
+import ./hops { Place }
 import ./label { grounds }
 import ./marks { marked }
 import ./narrow { is_within, keeps_the_topic, narrowed }
 import ./reach { Route }
 import ./trace { Trace, holdings, is_real_path, trace }
-import ./hops { Place }
 
 pub data Removal {
   topic: Topic,
