@@ -1,4 +1,3 @@
-import json
 import ./src/model
 import ./src/samples
 
@@ -21,7 +20,7 @@ test "a misspelled feature gets no answer" {
 }
 
 test "only what was declared to this store counts" {
-  bakery = json.decode_strict<Brand>(samples.bakery_json)
+  bakery = samples.bakery()
   expect labeler().check(bakery).findings.is_empty()
   other = Labeler(samples.app(), Store { ..samples.store(), name: "Google Play" })
   expect other.check(bakery).findings.map(finding => finding.problem) == [:missing, :missing]

@@ -35,6 +35,10 @@ pub fn app() -> App { json.decode_strict<App>(app_json) }
 
 pub fn store() -> Store { json.decode_strict<Store>(store_json) }
 
+pub fn bakery() -> Brand { json.decode_strict<Brand>(bakery_json) }
+
+pub fn pharmacy() -> Brand { json.decode_strict<Brand>(pharmacy_json) }
+
 pub fn session_app() -> App { json.decode_strict<App>(session_app_json) }
 
 pub fn session_store() -> Store { json.decode_strict<Store>(session_store_json) }

@@ -4,6 +4,9 @@ import privacy { Combination, Declaration, Kind, Mark, Module, Send }
 import server/scenarios { CommandResult, run_command, write_file }
 import ../samples
 
+// Give each test just one machine, since `stet test --thorough` missed damaged files on a second.
+pub fn on_machine(scene: fn()) { scenarios.run(main, autostart: false, scene) }
+
 fn with_examples(scene: fn()) {
   files = [
     ("app", samples.app_json),
@@ -14,7 +17,7 @@ fn with_examples(scene: fn()) {
   scenarios.run(main, autostart: false, files: files.map(x => (x.0, x.1.bytes)), scene)
 }
 
-fn refused(message: Str) -> CommandResult {
+pub fn refused(message: Str) -> CommandResult {
   CommandResult { exit_code: 2, stderr: "labels: {message}\n" }
 }
 
@@ -415,97 +418,8 @@ test "what an identifier is made from is linked, and what plain data is made fro
   })
 }
 
-fn expect_refusal(app: App, store: Store, message: Str) {
-  for command in ["label", "check", "drops", "trace"] {
-    expect run_on(command, app, store, samples.brand(["accounts"])) == refused(message)
-  }
-}
-
-test "data that a module can never hold is refused, even if the brand lacks the module"
-    with scenarios {
-  with_examples(() => {
-    var app = samples.session_app()
-    app.modules["gps"].collects = ["session"]
-    expect_refusal(
-      app,
-      samples.session_store(),
-      "app: module 'gps' sends 'position', which it can never hold",
-    )
-    app = samples.session_app()
-    app.modules["gps"].combines.push(Combination { data: ["account_id", "position"] })
-    expect_refusal(
-      app,
-      samples.session_store(),
-      "app: module 'gps' combines 'account_id', which it can never hold",
-    )
-  })
-}
-
-test "a store can't name what the app lacks, though a type may cover nothing" with scenarios {
-  with_examples(() => {
-    app = samples.session_app()
-    var store = samples.session_store()
-    store.data_types["Precise Location"] = ["postion"]
-    expect_refusal(app, store, "store: data 'postion' isn't in the app")
-    store = Store { ..samples.session_store(), exempt_purposes: ["rnu"] }
-    expect_refusal(app, store, "store: purpose 'rnu' isn't one that any service has")
-
-    store = samples.session_store()
-    store.data_types["Health"] = []
-    store.purposes["Research"] = []
-    brand = samples.brand(["accounts", "finder"])
-    for command in ["label", "check", "drops", "trace"] {
-      expect run_on(command, app, store, brand)
-        == run_on(command, app, samples.session_store(), brand)
-    }
-  })
-}
-
 fn store_asking(asks_sharing: Bool, tracking_purposes: List<Text>) -> Store {
   Store { ..samples.tracking_store(), asks_sharing, tracking_purposes }
-}
-
-test "if the store asks, every service has to say third_party, even one that the brand lacks"
-    with scenarios {
-  with_examples(() => {
-    var app = samples.tracking_app()
-    app.modules["network"].third_party = none
-    reason =
-      "service 'network' has to say third_party, since the store asks about sharing or tracking"
-    for store in [samples.tracking_store(), store_asking(true, []), store_asking(false, ["Ads"])] {
-      expect_refusal(app, store, "app: {reason}")
-    }
-
-    expect run_on("label", app, store_asking(false, []), samples.brand(["finder"])).exit_code == 0
-  })
-}
-
-test "a phone module can't say third_party, whatever the store asks" with scenarios {
-  with_examples(() => {
-    var app = samples.tracking_app()
-    for third_party in [false, true] {
-      app.modules["gps"].third_party = third_party
-      for store in [samples.tracking_store(), store_asking(false, [])] {
-        expect_refusal(
-          app,
-          store,
-          "app: module 'gps' runs on the phone, so it can't say third_party",
-        )
-      }
-    }
-  })
-}
-
-test "a tracking purpose has to be in the store's own words" with scenarios {
-  with_examples(() => {
-    for store in [store_asking(true, ["ads"]), store_asking(false, ["Ads", "ads"])] {
-      expect_refusal(
-        samples.tracking_app(),
-        store,
-        "store: tracking purpose 'ads' isn't one of the store's purposes",
-      )
-    }
-  })
 }
 
 fn brand_b(services: List<Text> = ["network"]) -> Brand {
@@ -876,19 +790,6 @@ test "third parties that a feature brings make a disclosure shared and tracking"
   })
 }
 
-test "a feature can't bring an unknown service, nor a brand list a phone module" with scenarios {
-  with_examples(() => {
-    var app = samples.app()
-    app.features["store_finder"].push("map")
-    expect_refusal(app, samples.store(), "app: feature 'store_finder' has unknown module 'map'")
-    brand = samples.brand(["store_finder"], ["gps"])
-    for command in ["label", "check", "drops", "trace"] {
-      expect run_on(command, maps_app(), samples.store(), brand)
-        == refused("brand: unknown service 'gps'")
-    }
-  })
-}
-
 // The tracking app, if the backend combines nothing and sends just these messages.
 fn backend_sending(sends: List<Send>) -> App {
   var app = samples.tracking_app()
@@ -985,45 +886,6 @@ test "a service joins by plain data that's linked there, unless the message is u
       Send { data: ["session"], to: "backend" },
     ]
     expect position_links(app, store) == "linked in network"
-  })
-}
-
-test "a service that can never hold data is refused, even if the brand lacks it" with scenarios {
-  with_examples(() => {
-    var app = samples.app()
-    forgotten: List<List<Send>> = [[], [Send { data: [], to: "ad_network" }]]
-    for sends in forgotten {
-      app.modules["banners"].sends = sends
-      for command in ["label", "check", "drops", "trace"] {
-        expect run_on(command, app, samples.store(), bakery()) == refused(
-          "app: service 'ad_network' can never hold data: say which module sends it some"
-        )
-      }
-    }
-  })
-}
-
-test "a service that gets nothing in just this brand is fine" with scenarios {
-  with_examples(() => {
-    brand = Brand { ..bakery(), services: ["maps", "ad_network"] }
-    expect run_on("check", samples.app(), samples.store(), brand).exit_code == 0
-  })
-}
-
-test "any other slip in the app or the store is named before a service with no data"
-    with scenarios {
-  with_examples(() => {
-    var app = backend_sending([]), store = samples.tracking_store()
-    app.modules["network"].third_party = none
-    expect_refusal(
-      app,
-      store,
-      "app: service 'network' has to say third_party, since the store asks about sharing or tracking",
-    )
-    store.exempt_data = []
-    expect_refusal(app, store, "store: data 'account_id' is neither covered nor exempt")
-    app.modules["network"].sends.push(Send { data: ["position"], to: "backend" })
-    expect_refusal(app, store, "app: module 'network' sends 'position', which it can never hold")
   })
 }
 
