@@ -286,138 +286,6 @@ fn run_on(command: Str, app: App, store: Store, brand: Brand) -> CommandResult {
   run_command("{command} app store brand")
 }
 
-// What a command prints for a brand of the session app, or of one like it.
-fn printed(command: Str, app: App, features: List<Text> = ["accounts", "finder"]) -> Text {
-  done = run_on(command, app, samples.session_store(), samples.brand(features))
-  expect done.exit_code == 0
-  done.stdout
-}
-
-const location_linked: Str = "  Location\n    Functionality, linked\n"
-const location_not_linked: Str = "  Location\n    Functionality, not linked\n"
-
-test "a position that's sent with a linked session number is linked" with scenarios {
-  with_examples(() => {
-    app = samples.session_app()
-    expect printed("label", app) == """
-      Test (S)
-        User ID
-          Functionality, linked
-            path: login collects account_id; login sends account_id to backend
-            link: account_id is an identifier
-        Location
-          Functionality, linked
-            path: gps collects position; gps sends position to backend
-            link: login collects account_id; login sends account_id with session to backend; backend joins session to position, sent together by gps
-
-      """
-    expect printed("trace", app)
-      .lines()
-      .has("  position: held outside by backend; linked in backend")
-    expect printed("drops", app).lines().last_items(3) == [
-      "  Location for Functionality",
-      "    to drop it, remove finder",
-      "    to unlink it, remove accounts",
-    ]
-  })
-}
-
-test "a client who declares that position as not linked fails the check" with scenarios {
-  with_examples(() => {
-    var brand = samples.brand(["accounts", "finder"])
-    brand.declared["S"] = [
-      Declaration { data_type: "User ID", purpose: "Functionality", linked: true },
-      Declaration { data_type: "Location", purpose: "Functionality", linked: false },
-    ]
-    checked = run_on("check", samples.session_app(), samples.session_store(), brand)
-    expect checked.exit_code == 1
-    expect checked.stdout.lines()[1..].filter(line => not line.starts_with("    "))
-      == ["  missing link: Location for Functionality"]
-  })
-}
-
-test "an unlinked message joins nothing, and nor do separate ones" with scenarios {
-  with_examples(() => {
-    var app = samples.session_app()
-    app.modules["gps"].sends[0].unlinked_by = "noise"
-    expect printed("label", app).contains(location_not_linked)
-    app.modules["gps"].sends = [
-      Send { data: ["session"], to: "backend" },
-      Send { data: ["position"], to: "backend" },
-    ]
-    expect printed("label", app).contains(location_not_linked)
-  })
-}
-
-test "a message joins only what its sender holds for this brand" with scenarios {
-  with_examples(() => {
-    var app = samples.session_app()
-    app.modules["gps"].collects = ["position"]
-    app.features["visits"] = ["counter"]
-    app.modules["counter"] = Module {
-      runs: :phone,
-      collects: ["session"],
-      sends: [Send { data: ["session"], to: "gps" }],
-    }
-
-    expect printed("label", app).contains(location_not_linked)
-    all: List<Text> = ["accounts", "finder", "visits"]
-    expect printed("label", app, all).contains(location_linked)
-    expect printed("drops", app, all).ends_with("    to unlink it, remove accounts or visits\n")
-  })
-}
-
-test "a disabled module's message doesn't join what others send" with scenarios {
-  with_examples(() => {
-    var app = samples.session_app()
-    app.modules["weather"] = Module {
-      runs: :phone,
-      always_on: true,
-      collects: ["position"],
-      sends: [Send { data: ["position"], to: "backend" }],
-    }
-
-    expect printed("label", app, ["accounts"]).contains(location_not_linked)
-    expect printed("label", app).contains(location_linked)
-    expect printed("drops", app).lines().last_items(3) == [
-      "  Location for Functionality",
-      "    it stays even with no features",
-      "    to unlink it, remove accounts or finder",
-    ]
-  })
-}
-
-// What a command prints for the finder alone, if the backend makes a fingerprint from the position.
-fn printed_with_fingerprint(command: Str, kind: Kind) -> List<Text> {
-  var app = samples.session_app(), store = samples.session_store()
-  app.data["fingerprint"] = kind
-  app.modules["backend"].combines.push(Combination { data: ["position"], makes: "fingerprint" })
-  store.exempt_data.push("fingerprint")
-  run_on(command, app, store, samples.brand(["finder"])).stdout.lines()[1..].map(line => copy line)
-}
-
-test "what an identifier is made from is linked, and what plain data is made from isn't"
-    with scenarios {
-  with_examples(() => {
-    expect printed_with_fingerprint("label", :identifier) == [
-      "  Location",
-      "    Functionality, linked",
-      "      path: gps collects position; gps sends position to backend",
-      "      link: gps collects position; gps sends position to backend; backend makes fingerprint from position; backend joins fingerprint to position",
-    ]
-    expect printed_with_fingerprint("trace", :identifier) == [
-      "  session: held outside by backend; linked in backend",
-      "  position: held outside by backend; linked in backend",
-      "  fingerprint: held outside by backend; linked in backend",
-    ]
-    expect printed_with_fingerprint("trace", :plain) == [
-      "  session: held outside by backend; never linked",
-      "  position: held outside by backend; never linked",
-      "  fingerprint: held outside by backend; never linked",
-    ]
-  })
-}
-
 fn store_asking(asks_sharing: Bool, tracking_purposes: List<Text>) -> Store {
   Store { ..samples.tracking_store(), asks_sharing, tracking_purposes }
 }
@@ -787,105 +655,6 @@ test "third parties that a feature brings make a disclosure shared and tracking"
     brand = Brand { ..samples.tracking_brand(), services: [] }
     expect headlines(answered("label", app, brand: brand))[0] == "Ads, linked, shared, tracking"
     expect answered("check", app, brand: brand) == "B (S)\n  The declarations match the label.\n"
-  })
-}
-
-// The tracking app, if the backend combines nothing and sends just these messages.
-fn backend_sending(sends: List<Send>) -> App {
-  var app = samples.tracking_app()
-  app.modules["backend"].combines = []
-  app.modules["backend"].sends = sends
-  app
-}
-
-// Where `trace` says that the position is linked.
-fn position_links(
-  app: App,
-  store: Store = samples.tracking_store(),
-  brand: Brand = brand_b(),
-) -> Text? {
-  fates = answered("trace", app, store, brand)
-  line = try fates.lines().first_where(line => line.starts_with("  position: "))
-  line.cut_text("; ").1
-}
-
-test "a service that sends a position with an account has linked it" with scenarios {
-  with_examples(() => {
-    app = backend_sending([Send { data: ["account_id", "position"], to: "network" }])
-    expect answered("check", app, brand: samples.tracking_brand())
-      == "B (S)\n  The declarations match the label.\n"
-    expect answered("label", app).lines()[8..11] == [
-      "    Functionality, linked",
-      "      path: gps collects position; gps sends position to backend",
-      "      link: login collects account_id; login sends account_id to backend; backend joins account_id to position, sent together to network",
-    ]
-    expect position_links(app) == "linked in backend, network"
-  })
-}
-
-// A mailer of our own gets the account with the position, and the network gets the position alone.
-fn mailer_app() -> App {
-  var app = backend_sending([
-    Send { data: ["account_id", "position"], to: "mailer" },
-    Send { data: ["position"], to: "network" },
-  ])
-  app.modules["mailer"] = Module { runs: :outside, third_party: false, purposes: ["run"] }
-  app
-}
-
-test "a service's message links what it sends to others, unless its receiver is off"
-    with scenarios {
-  with_examples(() => {
-    app = mailer_app()
-    brand = Brand { ..samples.tracking_brand(), services: ["network", "mailer"] }
-    expect headlines(answered("label", app, brand: brand))[0] == "Ads, linked, shared, tracking"
-    expect answered("check", app, brand: brand) == "B (S)\n  The declarations match the label.\n"
-    expect answered("drops", app, brand: brand)
-      .lines()
-      .has("    to stop tracking, remove accounts or finder or service network or service mailer")
-
-    expect headlines(answered("label", app))[0] == "Ads, not linked, shared"
-    expect position_links(app) == "never linked"
-  })
-}
-
-test "a phone module's message isn't joined at its sender" with scenarios {
-  with_examples(() => {
-    var app = mailer_app()
-    app.modules["backend"] = Module {
-      runs: :phone,
-      always_on: true,
-      sends: app.modules["backend"].sends,
-    }
-
-    brand = brand_b(["network", "mailer"])
-    expect headlines(answered("label", app, brand: brand))[0] == "Ads, not linked, shared"
-    expect position_links(app, brand: brand) == "linked in mailer"
-  })
-}
-
-test "a service joins by plain data that's linked there, unless the message is unlinked"
-    with scenarios {
-  with_examples(() => {
-    store = Store { ..samples.tracking_store(), exempt_data: ["account_id", "session"] }
-    var app = backend_sending([Send { data: ["session", "position"], to: "network" }])
-    app.data["session"] = :plain
-    app.modules["login"].collects.push("session")
-    app.modules["login"].sends[0].data.push("session")
-    lines = answered("label", app, store).lines().map(line => copy line)
-    expect lines[8] == "    Functionality, linked"
-    expect lines[10].ends_with("; backend joins session to position, sent together to network")
-
-    var noisy = copy app
-    noisy.modules["backend"].sends[0].unlinked_by = "noise"
-    expect position_links(noisy, store) == "never linked"
-
-    // The session is now linked only at the receiver.
-    app.modules["login"].sends = [
-      Send { data: ["account_id", "session"], to: "network" },
-      Send { data: ["session"], to: "backend" },
-    ]
-    expect position_links(app, store) == "linked in network"
   })
 }
 

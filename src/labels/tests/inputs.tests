@@ -2,6 +2,7 @@
 import json
 import privacy { App, Brand, Send, Store }
 import server/scenarios { CommandResult, run_command, write_file }
+import ./output { Output }
 import /src/samples
 
 pub const commands: List<Text> = ["label", "check", "drops", "trace"]
@@ -57,4 +58,23 @@ pub fn Inputs.run(self, command: Str) -> CommandResult {
   write_file("store", json.encode(@store))
   write_file("brand", json.encode(@brand))
   run_command("{command} app store brand")
+}
+
+// What the command prints under the brand's name, which has to be all that it prints.
+pub fn Inputs.printed(self, command: Str, exit_code: Int = 0) -> Output {
+  done = @run(command)
+  expect done.exit_code == exit_code and done.stderr.is_empty()
+  whole = Output { lines: done.stdout.lines().map(line => copy line) }
+  title: Text = "{@brand.name} ({@store.name})"
+  expect whole.headings() == [title]
+  whole.under(title)
+}
+
+// The label's lines for Location, without their evidence.
+pub fn Inputs.location(self) -> List<Text> { @printed("label").under("Location").headings() }
+
+pub fn Inputs.passes_check(self) -> Bool {
+  @run("check") == CommandResult {
+    stdout: "{@brand.name} ({@store.name})\n  The declarations match the label.\n",
+  }
 }
