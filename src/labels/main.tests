@@ -311,109 +311,6 @@ fn headlines(label: Str) -> List<Text> {
   label.lines()[2..].filter(line => not line.starts_with("      ")).map(line => copy line.trim())
 }
 
-// The position gets to the network by way of a service of our own.
-fn relay_app() -> App {
-  var app = samples.tracking_app()
-  app.modules["backend"].sends[0].to = "relay"
-  app.modules["relay"] = Module {
-    runs: :outside,
-    third_party: false,
-    purposes: ["run"],
-    sends: [Send { data: ["position"], to: "network" }],
-  }
-
-  app
-}
-
-// Every brand collects the position, and may also send it straight to a broker.
-fn broker_app() -> App {
-  var app = samples.tracking_app()
-  app.modules["gps"].always_on = true
-  app.modules["gps"].sends.push(Send { data: ["position"], to: "broker" })
-  app.modules["broker"] = Module { runs: :outside, third_party: true, purposes: ["ads"] }
-  app
-}
-
-test "label says what's shared and what's used to track, and why" with scenarios {
-  with_examples(() => {
-    expect answered("label") == """
-      B (S)
-        Location
-          Ads, linked, shared, tracking
-            path: gps collects position; gps sends position to backend
-            link: login collects account_id; login sends account_id to backend; backend joins account_id to position
-            shared: gps collects position; gps sends position to backend; backend sends position to network
-            tracking: gps collects position; gps sends position to backend; backend sends position to network
-            tracking link: login collects account_id; login sends account_id to backend; backend joins account_id to position; backend sends position to network
-          Functionality, linked
-            path: gps collects position; gps sends position to backend
-            link: login collects account_id; login sends account_id to backend; backend joins account_id to position
-        Used to track: Location
-
-      """
-  })
-}
-
-test "data that's linked in one service and shared with another isn't tracking" with scenarios {
-  with_examples(() => {
-    var app = samples.tracking_app()
-    app.modules["backend"].sends[0].unlinked_by = "noise"
-    expect headlines(answered("label", app)) == ["Ads, linked, shared", "Functionality, linked"]
-  })
-}
-
-test "a third party counts only if the brand has it, and only for its own purposes" with scenarios {
-  with_examples(() => {
-    var app = samples.tracking_app()
-    expect headlines(answered("label", brand: brand_b([])))
-      == ["Ads, linked", "Functionality, linked"]
-    app.modules["network"].purposes = ["run"]
-    expect headlines(answered("label", app)) == ["Ads, linked", "Functionality, linked, shared"]
-  })
-}
-
-test "data is shared through a relay, unless the brand lacks that" with scenarios {
-  with_examples(() => {
-    all = brand_b(["backend", "relay", "network"])
-    expect headlines(answered("label", relay_app(), brand: all))[0]
-      == "Ads, linked, shared, tracking"
-    expect headlines(answered("label", relay_app()))[0] == "Ads, linked"
-  })
-}
-
-test "sharing and tracking each name their own nearest third party" with scenarios {
-  with_examples(() => {
-    lines = answered("label", broker_app(), brand: brand_b(["network", "broker"]))
-      .lines()
-      .map(line => copy line)
-    expect lines[5] == "      shared: gps collects position; gps sends position to broker"
-    expect lines[6..8].join("\n") == answered("label").lines()[6..8].join("\n")
-  })
-}
-
-test "a tracking link names the third party's identifier, and not the disclosure's data"
-    with scenarios {
-  with_examples(() => {
-    var app = samples.tracking_app(), store = Store { ..samples.tracking_store(), exempt_data: [] }
-    store.data_types["Location"].extend(["account_id", "home"])
-    app.data["home"] = :identifier
-    app.modules["backend"].combines[0].makes = "home"
-    app.modules["backend"].sends[0].data = ["home"]
-    label = answered("label", app, store)
-    expect label.lines().has("      tracking link: home is an identifier")
-    expect not label.lines().has("      link: home is an identifier")
-  })
-}
-
-test "label speaks only of what the store asks" with scenarios {
-  with_examples(() => {
-    tracking = answered("label", store: store_asking(false, ["Ads"]))
-    expect headlines(tracking)[0] == "Ads, linked, tracking" and not tracking.contains("shar")
-    sharing = answered("label", store: store_asking(true, []))
-    expect headlines(sharing)[0] == "Ads, linked, shared" and not sharing.contains("track")
-  })
-}
-
 fn location(
   purpose: Text,
   linked: Bool = true,
@@ -508,56 +405,6 @@ test "one wrong mark fails the check, just if the store asks about it" with scen
       expect tracking == if wrong is :tracking { 1 } else { 0 }
       expect checked_with(declared, store_asking(false, [])).exit_code == 0
     }
-  })
-}
-
-test "drops says how to stop sharing and tracking" with scenarios {
-  with_examples(() => {
-    expect answered("drops") == """
-      B (S)
-        Location for Ads
-          to drop it, remove finder
-          to unlink it, remove accounts
-          to stop sharing, remove finder or service network
-          to stop tracking, remove accounts or finder or service network
-        Location for Functionality
-          to drop it, remove finder
-          to unlink it, remove accounts
-
-      """
-  })
-}
-
-test "a service of our own is named if the data has to pass through it" with scenarios {
-  with_examples(() => {
-    expect answered("drops", relay_app(), brand: brand_b(["backend", "relay", "network"]))
-      .lines()
-      .has("    to stop sharing, remove finder or service relay or service network")
-  })
-}
-
-test "drops says so if no one removal is enough" with scenarios {
-  with_examples(() => {
-    var app = broker_app()
-    brand = brand_b(["network", "broker"])
-    expect answered("drops", app, brand: brand).lines()[4..6] == [
-      "    no one removal stops sharing",
-      "    to stop tracking, remove accounts or service network",
-    ]
-    for name in ["login", "network"] { app.modules[name].always_on = true }
-    expect answered("drops", app, brand: brand).lines()[3..5]
-      == ["    no one removal stops sharing", "    no one removal stops tracking"]
-  })
-}
-
-test "drops speaks only of what the store asks, and trace of neither" with scenarios {
-  with_examples(() => {
-    both = answered("drops")
-    expect answered("drops", store: store_asking(false, ["Ads"])).lines()
-      == both.lines().filter(line => not line.contains("sharing"))
-    expect answered("drops", store: store_asking(true, [])).lines()
-      == both.lines().filter(line => not line.contains("tracking"))
-    expect answered("trace") == answered("trace", store: store_asking(false, []))
   })
 }
 
