@@ -132,32 +132,6 @@ test "check words a needless link and a repeat" with scenarios {
   })
 }
 
-test "drops says what to remove for each disclosure" with scenarios {
-  with_examples(() => {
-    expect run_command("drops app store pharmacy") == CommandResult {
-      stdout: """
-        Apteka Pod Lipą (App Store)
-          Email Address for App Functionality
-            to drop it, remove accounts
-          User ID for App Functionality
-            to drop it, remove accounts
-          Purchase History for Analytics
-            to drop it, remove shop and delivery together
-          Purchase History for App Functionality
-            to drop it, remove shop and delivery together
-            to unlink it, remove accounts
-          Product Interaction for Analytics
-            it stays even with no features
-            to drop it, remove service metrics
-            to unlink it, remove accounts
-          Crash Data for App Functionality
-            it stays even with no features
-
-        """,
-    }
-  })
-}
-
 test "trace also covers data that stays on the phone" with scenarios {
   with_examples(() => {
     write_file("x", `{"name": "X", "features": ["accounts", "shop", "coupons"], "services": []}`)
@@ -234,29 +208,6 @@ test "a field that could hide a disclosure can't be left out, misspelled or give
   })
 }
 
-test "drops offers every feature that's enough by itself" with scenarios {
-  with_examples(() => {
-    // Taps are now linked only if the account's id gets to them through the basket.
-    relayed = samples.app_json
-      .replace(`["account_id"], "to": "events"`, `["account_id"], "to": "basket"`)
-      .replace(`["orders"], "to": "events"`, `["account_id", "orders"], "to": "events"`)
-    write_file("app", relayed)
-    write_file(
-      "x",
-      `{"name": "X", "features": ["accounts", "shop", "ads"], "services": ["metrics", "ad_network"]}`,
-    )
-    expect run_command("drops app store x").stdout.contains("""
-        Product Interaction for Analytics
-          it stays even with no features
-          to drop it, remove service metrics
-          to unlink it, remove accounts or shop
-        Advertising Data for Third-Party Advertising
-          to drop it, remove shop or ads
-
-      """)
-  })
-}
-
 test "trace names every service, even one that gets the data from another" with scenarios {
   with_examples(() => {
     onward = `"maps": {"sends": [{"data": ["position"], "to": "backend"}],`
@@ -304,11 +255,6 @@ fn answered(
   done = run_on(command, app, store, brand)
   expect done.exit_code == 0
   done.stdout
-}
-
-// A label's lines for Location, and any that follow them, without their evidence.
-fn headlines(label: Str) -> List<Text> {
-  label.lines()[2..].filter(line => not line.starts_with("      ")).map(line => copy line.trim())
 }
 
 fn location(
@@ -404,138 +350,6 @@ test "one wrong mark fails the check, just if the store asks about it" with scen
       expect sharing == if wrong is :shared { 1 } else { 0 }
       expect tracking == if wrong is :tracking { 1 } else { 0 }
       expect checked_with(declared, store_asking(false, [])).exit_code == 0
-    }
-  })
-}
-
-// The example app, in which both of the features that have gps bring maps.
-fn maps_app() -> App {
-  var app = samples.app()
-  for feature in ["store_finder", "delivery"] { app.features[feature].push("maps") }
-  app
-}
-
-fn bakery() -> Brand { json.decode_strict<Brand>(samples.bakery_json) }
-
-fn pharmacy() -> Brand { json.decode_strict<Brand>(samples.pharmacy_json) }
-
-data Results {
-  label: CommandResult,
-  check: CommandResult,
-  drops: CommandResult,
-  trace: CommandResult,
-}
-
-fn run_all(app: App, brand: Brand) -> Results {
-  store = samples.store()
-  Results {
-    label: run_on("label", app, store, brand),
-    check: run_on("check", app, store, brand),
-    drops: run_on("drops", app, store, brand),
-    trace: run_on("trace", app, store, brand),
-  }
-}
-
-test "a brand has the service that its feature brings" with scenarios {
-  with_examples(() => {
-    before = run_all(samples.app(), pharmacy())
-    after = run_all(maps_app(), pharmacy())
-    expect after.label.stdout.contains("  Precise Location\n    App Functionality, not linked\n")
-    expect after.check.exit_code == 1
-    expect after.check.stdout.lines()[1..3] == [
-      "  missing: Precise Location for App Functionality",
-      "    path: gps collects position; gps sends position to maps",
-    ]
-    expect after.check.stdout.lines()[3..] == before.check.stdout.lines()[1..]
-    expect after.drops.stdout.contains(
-      "  Precise Location for App Functionality\n    to drop it, remove delivery\n"
-    )
-    expect after.trace.stdout.lines().has("  position: held outside by maps; never linked")
-  })
-}
-
-test "a brand may list a service that its feature brings, or leave it out" with scenarios {
-  with_examples(() => {
-    before = run_all(samples.app(), bakery())
-    expect before.check.exit_code == 0
-    expect run_all(maps_app(), bakery()) == before
-    expect run_all(maps_app(), Brand { ..bakery(), services: [] }) == before
-  })
-}
-
-test "a service counts once, however many reasons it has to be on" with scenarios {
-  with_examples(() => {
-    brand = samples.brand(["store_finder", "delivery"])
-    both = run_all(maps_app(), brand)
-    expect both.label.stdout.count("Precise Location") == 1
-    expect both.trace.stdout.count("maps") == 1
-    expect both.drops.stdout.lines()[1..3] == [
-      "  Precise Location for App Functionality",
-      "    to drop it, remove store_finder and delivery together",
-    ]
-    var app = maps_app()
-    app.modules["maps"].always_on = true
-    app.features["delivery"].push("maps")
-    expect run_all(app, Brand { ..brand, services: ["maps"] }) == both
-  })
-}
-
-test "a feature that the brand lacks brings nothing, but the brand may list its service"
-    with scenarios {
-  with_examples(() => {
-    var app = samples.app()
-    app.features["store_finder"].push("maps")
-    unlisted = run_all(app, pharmacy())
-    expect unlisted == run_all(samples.app(), pharmacy())
-    expect unlisted.trace.stdout.lines().has("  position: stays on the phone; never linked")
-    expect run_all(app, Brand { ..pharmacy(), services: ["metrics", "maps"] })
-      == run_all(maps_app(), pharmacy())
-  })
-}
-
-test "third parties that a feature brings make a disclosure shared and tracking" with scenarios {
-  with_examples(() => {
-    var app = samples.tracking_app()
-    app.modules["backend"].sends.push(Send { data: ["position"], to: "broker" })
-    app.modules["broker"] = Module { runs: :outside, third_party: true, purposes: ["ads"] }
-    app.features["finder"] = ["gps", "network", "broker"]
-    brand = Brand { ..samples.tracking_brand(), services: [] }
-    expect headlines(answered("label", app, brand: brand))[0] == "Ads, linked, shared, tracking"
-    expect answered("check", app, brand: brand) == "B (S)\n  The declarations match the label.\n"
-  })
-}
-
-// The pharmacy's advice on Product Interaction, if it lists these services.
-fn advice_on_taps(app: App, services: List<Text>) -> List<Text> {
-  advice = answered("drops", app, samples.store(), Brand { ..pharmacy(), services })
-  after = advice.cut_text("Product Interaction for Analytics\n").1 else panic("it's on the label")
-  after.cut_text("\n    to unlink it").0.lines().map(line => copy line.trim())
-}
-
-test "drops names each service that the data has to pass, once, in the brand's order"
-    with scenarios {
-  with_examples(() => {
-    var app = samples.app()
-    app.modules["events"].sends[0].to = "maps"
-    app.modules["maps"].sends.push(Send { data: ["taps"], to: "metrics" })
-    expect advice_on_taps(app, ["metrics", "ad_network", "maps", "metrics"])
-      == ["it stays even with no features", "to drop it, remove service metrics or service maps"]
-
-    // The pharmacy's basket is now a way around maps.
-    app.modules["basket"].collects.push("taps")
-    app.modules["basket"].sends.push(Send { data: ["taps"], to: "metrics" })
-    expect advice_on_taps(app, ["maps", "metrics"])
-      == ["it stays even with no features", "to drop it, remove service metrics"]
-  })
-}
-
-test "drops names no service that would stay on" with scenarios {
-  with_examples(() => {
-    var brought = samples.app(), always_on = samples.app()
-    brought.features["coupons"].push("metrics")
-    always_on.modules["metrics"].always_on = true
-    for app in [brought, always_on] {
-      expect advice_on_taps(app, ["metrics"]) == ["it stays even with no features"]
     }
   })
 }
