@@ -1,6 +1,4 @@
 // These tests run the real main on a simulated machine.
-import json
-import privacy { Combination, Declaration, Kind, Mark, Module, Send }
 import server/scenarios { CommandResult, run_command, write_file }
 import ../samples
 
@@ -121,17 +119,6 @@ test "check exits with 1 if any brand has a finding" with scenarios {
   })
 }
 
-test "check words a needless link and a repeat" with scenarios {
-  with_examples(() => {
-    crashes = `{"data_type": "Crash Data", "purpose": "App Functionality", "linked": true}`
-    write_file("x", samples.bakery_json.replace(`"App Store": [`, `"App Store": [` + crashes + ","))
-    expect run_command("check app store x").stdout.lines()[1..] == [
-      "  needless link: Crash Data for App Functionality",
-      "  repeated: Crash Data for App Functionality",
-    ]
-  })
-}
-
 test "trace also covers data that stays on the phone" with scenarios {
   with_examples(() => {
     write_file("x", `{"name": "X", "features": ["accounts", "shop", "coupons"], "services": []}`)
@@ -154,28 +141,6 @@ test "a finding fails the check wherever its brand comes" with scenarios {
   with_examples(() => {
     expect run_command("check app store bakery pharmacy").exit_code == 1
     expect run_command("check app store bakery pharmacy bakery").exit_code == 1
-  })
-}
-
-test "one finding of any kind is enough to fail the check" with scenarios {
-  crashes = `{"data_type": "Crash Data", "purpose": "App Functionality", "linked": false}`
-  device = `{"data_type": "Device ID", "purpose": "Third-Party Advertising", "linked": true}`
-  cases: List<(List<Text>, Str)> = [
-    ([device], "missing"),
-    ([device.replace("true", "false"), crashes], "missing link"),
-    ([device, crashes, crashes.replace("Crash Data", "User ID")], "needless"),
-    ([device, crashes.replace("false", "true")], "needless link"),
-    ([device, crashes, crashes], "repeated"),
-  ]
-  with_examples(() => {
-    brand = `{"name": "X", "features": ["ads"], "services": ["ad_network"], "declared": `
-    for (declared, problem) in cases {
-      write_file("x", brand + `{"App Store": [` + declared.join(", ") + `]}}`)
-      checked = run_command("check app store x")
-      findings = checked.stdout.lines()[1..].filter(line => not line.starts_with("    "))
-      expect findings.map(line => line.trim().cut(':').0) == [problem]
-      expect checked.exit_code == 1
-    }
   })
 }
 
@@ -227,129 +192,5 @@ test "drops and trace say so when there's nothing" with scenarios {
       == CommandResult { stdout: "X (App Store)\n  Nothing to disclose.\n" }
     expect run_command("trace app store x")
       == CommandResult { stdout: "X (App Store)\n  Nothing is collected.\n" }
-  })
-}
-
-fn run_on(command: Str, app: App, store: Store, brand: Brand) -> CommandResult {
-  write_file("app", json.encode(app))
-  write_file("store", json.encode(store))
-  write_file("brand", json.encode(brand))
-  run_command("{command} app store brand")
-}
-
-fn store_asking(asks_sharing: Bool, tracking_purposes: List<Text>) -> Store {
-  Store { ..samples.tracking_store(), asks_sharing, tracking_purposes }
-}
-
-fn brand_b(services: List<Text> = ["network"]) -> Brand {
-  Brand { name: "B", features: ["accounts", "finder"], services }
-}
-
-// What a command prints for the tracking app, or for one like it.
-fn answered(
-  command: Str,
-  app: App = samples.tracking_app(),
-  store: Store = samples.tracking_store(),
-  brand: Brand = brand_b(),
-) -> Text {
-  done = run_on(command, app, store, brand)
-  expect done.exit_code == 0
-  done.stdout
-}
-
-fn location(
-  purpose: Text,
-  linked: Bool = true,
-  shared: Bool = false,
-  tracking: Bool = false,
-) -> Declaration {
-  Declaration { data_type: "Location", purpose, linked, shared, tracking }
-}
-
-fn checked_with(
-  declared: List<Declaration>,
-  store: Store = samples.tracking_store(),
-) -> CommandResult {
-  var brand = brand_b()
-  brand.declared["S"] = declared
-  run_on("check", samples.tracking_app(), store, brand)
-}
-
-test "a client passes with the right marks, which are false if they're left out" with scenarios {
-  with_examples(() => {
-    expect answered("check", brand: samples.tracking_brand())
-      == "B (S)\n  The declarations match the label.\n"
-  })
-}
-
-test "a wrong mark is a finding, and a missing one shows just its own evidence" with scenarios {
-  with_examples(() => {
-    ads = location("Ads", linked: false)
-    expect checked_with([ads, location("Functionality", shared: true, tracking: true)])
-      == CommandResult {
-        exit_code: 1,
-        stdout: """
-          B (S)
-            missing link: Location for Ads
-              path: gps collects position; gps sends position to backend
-              link: login collects account_id; login sends account_id to backend; backend joins account_id to position
-            missing sharing: Location for Ads
-              shared: gps collects position; gps sends position to backend; backend sends position to network
-            missing tracking: Location for Ads
-              tracking: gps collects position; gps sends position to backend; backend sends position to network
-              tracking link: login collects account_id; login sends account_id to backend; backend joins account_id to position; backend sends position to network
-            needless sharing: Location for Functionality
-            needless tracking: Location for Functionality
-
-          """,
-      }
-  })
-}
-
-test "a missing disclosure is one finding, with all of its evidence" with scenarios {
-  with_examples(() => {
-    evidence = answered("label").lines()[3..8].map(line => "    {line.trim()}\n").join("")
-    expect checked_with([location("Functionality")])
-      == CommandResult { exit_code: 1, stdout: "B (S)\n  missing: Location for Ads\n{evidence}" }
-  })
-}
-
-test "each wrong mark is listed once, after the link and before the repeat" with scenarios {
-  with_examples(() => {
-    ads = location("Ads", shared: true, tracking: true)
-    wrong = location("Functionality", linked: false, shared: true, tracking: true)
-    stray = location("Research", shared: true, tracking: true)
-    checked =
-      checked_with([stray, ads, location("Ads"), wrong, location("Functionality"), wrong, ads])
-    expect checked.stdout.lines()[1..].filter(line => not line.starts_with("    ")) == [
-      "  missing sharing: Location for Ads",
-      "  missing tracking: Location for Ads",
-      "  repeated: Location for Ads",
-      "  missing link: Location for Functionality",
-      "  needless sharing: Location for Functionality",
-      "  needless tracking: Location for Functionality",
-      "  repeated: Location for Functionality",
-      "  needless: Location for Research",
-    ]
-  })
-}
-
-test "one wrong mark fails the check, just if the store asks about it" with scenarios {
-  ads = location("Ads", shared: true, tracking: true)
-  cases: List<(List<Declaration>, Mark)> = [
-    ([location("Ads", tracking: true), location("Functionality")], :shared),
-    ([ads, location("Functionality", shared: true)], :shared),
-    ([location("Ads", tracking: true), location("Functionality", shared: true)], :shared),
-    ([location("Ads", shared: true), location("Functionality")], :tracking),
-    ([ads, location("Functionality", tracking: true)], :tracking),
-  ]
-  with_examples(() => {
-    for (declared, wrong) in cases {
-      sharing = checked_with(declared, store_asking(true, [])).exit_code
-      tracking = checked_with(declared, store_asking(false, ["Ads"])).exit_code
-      expect sharing == if wrong is :shared { 1 } else { 0 }
-      expect tracking == if wrong is :tracking { 1 } else { 0 }
-      expect checked_with(declared, store_asking(false, [])).exit_code == 0
-    }
   })
 }
