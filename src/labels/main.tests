@@ -1,10 +1,13 @@
-// These tests run the real main on a simulated machine.
+// These tests run the real main on a simulated machine. They're about its files, its exit codes and
+// several brands at once. The files in tests/ each have the tests of one rule or command.
 import server/scenarios { CommandResult, run_command, write_file }
 import ../samples
+import ./tests/inputs { commands }
 
 // Give each test just one machine, since `stet test --thorough` missed damaged files on a second.
 pub fn on_machine(scene: fn()) { scenarios.run(main, autostart: false, scene) }
 
+// The same, on a machine that has the files in examples/.
 fn with_examples(scene: fn()) {
   files = [
     ("app", samples.app_json),
@@ -53,47 +56,6 @@ test "label prints each brand's disclosures with their paths" with scenarios {
   })
 }
 
-test "a type with two purposes has one heading" with scenarios {
-  with_examples(() => {
-    expect run_command("label app store pharmacy").stdout.contains("""
-        Purchase History
-          Analytics, not linked
-            path: basket collects orders; basket sends orders to events; events sends orders to metrics, unlinked by daily totals
-          App Functionality, linked
-            path: basket collects orders; basket sends orders to backend
-            link: login collects account_id; login sends account_id to backend; backend joins account_id to orders
-      """)
-  })
-}
-
-test "an empty label says so, and a name can't forge a line" with scenarios {
-  with_examples(() => {
-    write_file("app", `{"data": {}, "modules": {}}`)
-    write_file("store", `{"name": "App Store", "data_types": {}, "purposes": {}}`)
-    write_file("odd", `{"name": "A\nB", "features": [], "services": []}`)
-    expect run_command("label app store odd")
-      == CommandResult { stdout: "A\u{fffd}B (App Store)\n  Nothing to disclose.\n" }
-  })
-}
-
-test "a bad file is named, and nothing is printed for the good ones" with scenarios {
-  with_examples(() => {
-    expect run_command("label app store bakery x") == refused("x: no such file or folder")
-    write_file("x", samples.bakery_json.replace("coupons", "coupon"))
-    expect run_command("label app store bakery x") == refused("x: unknown feature 'coupon'")
-    write_file("x", samples.store_json.replace(`["crashes"]`, "[]"))
-    expect run_command("label app x bakery")
-      == refused("x: data 'crashes' is neither covered nor exempt")
-    write_file("x", samples.app_json.replace(`"to": "maps"`, `"to": "map"`))
-    expect run_command("label x store bakery")
-      == refused("x: module 'gps' sends to unknown module 'map'")
-    write_file("x", samples.app_json.replace(`"sends"`, `"send"`))
-    expect run_command("label x store bakery")
-      == refused("x: modules.shell.send: line 18: send isn't allowed here. Did you mean sends?")
-    expect run_command("label app store").exit_code == 2
-  })
-}
-
 test "check exits with 1 if any brand has a finding" with scenarios {
   with_examples(() => {
     expect run_command("check app store bakery") == CommandResult {
@@ -119,24 +81,6 @@ test "check exits with 1 if any brand has a finding" with scenarios {
   })
 }
 
-test "trace also covers data that stays on the phone" with scenarios {
-  with_examples(() => {
-    write_file("x", `{"name": "X", "features": ["accounts", "shop", "coupons"], "services": []}`)
-    expect run_command("trace app store x") == CommandResult {
-      stdout: """
-        X (App Store)
-          taps: stays on the phone; linked in events
-          crashes: held outside by crash_desk; never linked
-          account_id: held outside by backend; linked in login, backend, events
-          email: held outside by backend; linked in login, backend
-          orders: held outside by backend; linked in backend, events
-          camera_frames: stays on the phone; never linked
-
-        """,
-    }
-  })
-}
-
 test "a finding fails the check wherever its brand comes" with scenarios {
   with_examples(() => {
     expect run_command("check app store bakery pharmacy").exit_code == 1
@@ -144,10 +88,28 @@ test "a finding fails the check wherever its brand comes" with scenarios {
   })
 }
 
+test "a bad file is named, and nothing is printed for the good ones" with scenarios {
+  with_examples(() => {
+    expect run_command("label app store bakery x") == refused("x: no such file or folder")
+    write_file("x", samples.bakery_json.replace("coupons", "coupon"))
+    expect run_command("label app store bakery x") == refused("x: unknown feature 'coupon'")
+    write_file("x", samples.store_json.replace(`["crashes"]`, "[]"))
+    expect run_command("label app x bakery")
+      == refused("x: data 'crashes' is neither covered nor exempt")
+    write_file("x", samples.app_json.replace(`"to": "maps"`, `"to": "map"`))
+    expect run_command("label x store bakery")
+      == refused("x: module 'gps' sends to unknown module 'map'")
+    write_file("x", samples.app_json.replace(`"sends"`, `"send"`))
+    expect run_command("label x store bakery")
+      == refused("x: modules.shell.send: line 18: send isn't allowed here. Did you mean sends?")
+    expect run_command("label app store").exit_code == 2
+  })
+}
+
 test "every command stops at a bad brand, whose words can't forge a line" with scenarios {
   with_examples(() => {
     write_file("x", `{"name": "X", "features": ["shop"], "services": ["maps", "a\nb"]}`)
-    for command in ["label", "check", "drops", "trace"] {
+    for command in commands {
       expect run_command("{command} app store bakery x pharmacy")
         == refused(`x: unknown service 'a\x0ab'`)
     }
@@ -173,20 +135,23 @@ test "a field that could hide a disclosure can't be left out, misspelled or give
   })
 }
 
-test "trace names every service, even one that gets the data from another" with scenarios {
-  with_examples(() => {
-    onward = `"maps": {"sends": [{"data": ["position"], "to": "backend"}],`
-    write_file("app", samples.app_json.replace(`"maps": {`, onward))
-    expect run_command("trace app store bakery").stdout
-      .lines()
-      .has("  position: held outside by maps, backend; never linked")
+fn write_empty_app_and_store() {
+  write_file("app", `{"data": {}, "modules": {}}`)
+  write_file("store", `{"name": "App Store", "data_types": {}, "purposes": {}}`)
+}
+
+test "an empty label says so, and a name can't forge a line" with scenarios {
+  on_machine(() => {
+    write_empty_app_and_store()
+    write_file("odd", `{"name": "A\nB", "features": [], "services": []}`)
+    expect run_command("label app store odd")
+      == CommandResult { stdout: "A\u{fffd}B (App Store)\n  Nothing to disclose.\n" }
   })
 }
 
 test "drops and trace say so when there's nothing" with scenarios {
-  with_examples(() => {
-    write_file("app", `{"data": {}, "modules": {}}`)
-    write_file("store", `{"name": "App Store", "data_types": {}, "purposes": {}}`)
+  on_machine(() => {
+    write_empty_app_and_store()
     write_file("x", `{"name": "X", "features": [], "services": []}`)
     expect run_command("drops app store x")
       == CommandResult { stdout: "X (App Store)\n  Nothing to disclose.\n" }
