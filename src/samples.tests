@@ -10,9 +10,9 @@ pub const bakery_json: Str = embed "../examples/brands/bakery.json"
 pub const pharmacy_json: Str = embed "../examples/brands/pharmacy.json"
 
 // The backend joins a position to an account, and sends it on to another company's ad network.
-const tracking_app_json: Str = embed "../examples/tracking/app.json"
-const tracking_store_json: Str = embed "../examples/tracking/store.json"
-const tracking_brand_json: Str = embed "../examples/tracking/brand.json"
+pub const tracking_app_json: Str = embed "../examples/tracking/app.json"
+pub const tracking_store_json: Str = embed "../examples/tracking/store.json"
+pub const tracking_brand_json: Str = embed "../examples/tracking/brand.json"
 
 // The backend gets an account with a session's number, and that number with a position.
 pub const session_app_json: Str = `

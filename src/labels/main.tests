@@ -135,6 +135,24 @@ test "a field that could hide a disclosure can't be left out, misspelled or give
   })
 }
 
+test "a third_party that's null is the same as none" with scenarios {
+  on_machine(() => {
+    app = samples.tracking_app_json
+    write_file("app", app)
+    write_file("store", samples.tracking_store_json)
+    write_file("brand", samples.tracking_brand_json)
+    without = run_command("label app store brand")
+    expect without.exit_code == 0
+
+    write_file("app", app.replace(`"gps": {`, `"gps": {"third_party": null,`))
+    expect run_command("label app store brand") == without
+    write_file("app", app.replace(`"third_party": true`, `"third_party": null`))
+    expect run_command("label app store brand") == refused(
+      "app: service 'network' has to say third_party, since the store asks about sharing or tracking"
+    )
+  })
+}
+
 fn write_empty_app_and_store() {
   write_file("app", `{"data": {}, "modules": {}}`)
   write_file("store", `{"name": "App Store", "data_types": {}, "purposes": {}}`)

@@ -35,6 +35,18 @@ test "check words a needless link and a repeat" with scenarios {
   })
 }
 
+test "a declaration has to be spelled as the store spells it" with scenarios {
+  on_machine(() => {
+    var given = example(samples.bakery())
+    given.brand.declared["App Store"][1] = Declaration { ..crashes(), data_type: "crash data" }
+    expect given.printed("check", exit_code: 1).lines == [
+      "missing: Crash Data for App Functionality",
+      "  path: shell collects crashes; shell sends crashes to crash_desk",
+      "needless: crash data for App Functionality",
+    ]
+  })
+}
+
 test "one finding of any kind is enough to fail the check" with scenarios {
   device = Declaration { data_type: "Device ID", purpose: "Third-Party Advertising", linked: true }
   cases: List<(List<Declaration>, Str)> = [

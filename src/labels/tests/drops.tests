@@ -2,7 +2,7 @@
 import privacy { Send }
 import server/scenarios { CommandResult }
 import ../main { on_machine }
-import ./inputs { Inputs, example }
+import ./inputs { Inputs, example, tracking }
 import /src/samples
 
 fn advice_on_taps(given: Inputs) -> List<Text> {
@@ -90,5 +90,37 @@ test "drops names no service that would stay on" with scenarios {
       expect advice_on_taps(given)
         == ["it stays even with no features", "to unlink it, remove accounts"]
     }
+  })
+}
+
+test "if two features each link the data, neither is named to unlink it or to stop tracking"
+    with scenarios {
+  on_machine(() => {
+    var given = tracking().with_features(["accounts", "social", "finder"])
+    given.app.modules["sso"] = given.app.modules["login"]
+    given.app.features["social"] = ["sso"]
+    expect given.printed("drops").lines == [
+      "Location for Ads",
+      "  to drop it, remove finder",
+      "  to stop sharing, remove finder or service network",
+      "  to stop tracking, remove finder or service network",
+      "Location for Functionality",
+      "  to drop it, remove finder",
+    ]
+  })
+}
+
+test "if several sets of features would do, the brand's order decides which is named"
+    with scenarios {
+  on_machine(() => {
+    showing: List<Text> = ["ads", "video_ads"]
+    supplying: List<Text> = ["shop", "store_finder", "delivery"]
+    topic: Text = "Advertising Data for Third-Party Advertising"
+    var given = example(samples.brand(showing + supplying, ["ad_network"]))
+    given.app.features["video_ads"] = ["banners"]
+    expect given.printed("drops").under(topic).lines
+      == ["to drop it, remove shop and store_finder and delivery together"]
+    expect given.with_features(supplying + showing).printed("drops").under(topic).lines
+      == ["to drop it, remove ads and video_ads together"]
   })
 }

@@ -41,3 +41,16 @@ test "trace names every service, even one that gets the data from another" with 
     expect given.printed("trace").lines.has("position: held outside by maps, backend; never linked")
   })
 }
+
+test "made data is disclosed as its own type, and not as what it's made from" with scenarios {
+  on_machine(() => {
+    given = example(samples.brand(["ads", "store_finder"], ["ad_network"]))
+    label = given.printed("label")
+    expect label.headings() == ["Device ID", "Advertising Data", "Crash Data"]
+    for data_type in ["Device ID", "Advertising Data"] {
+      expect label.under(data_type).headings() == ["Third-Party Advertising, linked"]
+    }
+
+    expect given.printed("trace").lines.has("position: stays on the phone; never linked")
+  })
+}

@@ -1,9 +1,9 @@
-// What links data to a person: a message at its receiver, a message at its sender, and an
-// identifier that's made from it.
+// What links data to a person: a message at its receiver, a message at its sender, and a
+// combination.
 import privacy { Combination, Declaration, Kind, Module, Send }
 import server/scenarios { CommandResult }
 import ../main { on_machine }
-import ./inputs { Inputs, backend_sending, session }
+import ./inputs { Inputs, backend_sending, session, tracking }
 
 // A message at its receiver.
 
@@ -176,7 +176,29 @@ test "a service joins by plain data that's linked there, unless the message is u
   })
 }
 
-// An identifier that's made.
+// A combination.
+
+test "data that's sent apart to one company is linked only if that combines it" with scenarios {
+  on_machine(() => {
+    var given = tracking()
+    given.app.modules["backend"].combines = []
+    given.app.modules["login"].sends.push(Send { data: ["account_id"], to: "network" })
+    expect given.location() == ["Ads, not linked, shared", "Functionality, not linked"]
+    given.app.modules["network"].combines = [Combination { data: ["account_id", "position"] }]
+    expect given.location() == ["Ads, linked, shared, tracking", "Functionality, not linked"]
+  })
+}
+
+test "data that arrives unlinked is linked again if it's combined" with scenarios {
+  on_machine(() => {
+    var given = tracking()
+    given.app.modules["gps"].sends[0].unlinked_by = "noise"
+    expect given.printed("label").under("Location").under("Functionality, linked").lines == [
+      "path: gps collects position; gps sends position to backend, unlinked by noise",
+      "link: login collects account_id; login sends account_id to backend; backend joins account_id to position",
+    ]
+  })
+}
 
 // The brand has the finder alone, and the backend makes a fingerprint from the position.
 fn with_fingerprint(kind: Kind) -> Inputs {

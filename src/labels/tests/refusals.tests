@@ -118,3 +118,12 @@ test "any other slip in the app or the store is named before a service with no d
     expect_refusal(given, "app: module 'network' sends 'position', which it can never hold")
   })
 }
+
+test "of two services with no data, just the first in the app is named" with scenarios {
+  on_machine(() => {
+    var given = example(samples.bakery())
+    given.app.modules["gps"].sends.retain(send => send.to != "maps")
+    given.app.modules["banners"].sends = []
+    expect_refusal(given, "app: service 'maps' can never hold data: say which module sends it some")
+  })
+}
