@@ -179,6 +179,19 @@ pub fn World.with_services_listed(self) -> World {
   World { ..self, brand: Brand { ..@brand, services: @brand.services + brought } }
 }
 
+// The same world, once the brand has taken these off its features.
+pub fn World.without_features(self, removed: [Text]) -> World {
+  var world = copy self
+  world.brand.features.retain(feature => not removed.has(feature))
+  world
+}
+
+pub fn World.without_service(self, removed: Text) -> World {
+  var world = copy self
+  world.brand.services.retain(service => service != removed)
+  world
+}
+
 // A world with one edit to its app, which may or may not make a slip.
 pub fn world_with_edited_app(seed: u64) -> World {
   var rng = random.new(seed +% 1)

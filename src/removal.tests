@@ -43,8 +43,12 @@ test "a joint drop follows data that's made in several steps" {
 }
 
 fn World.label_without(self, removed: [Text]) -> Map<Topic, Bool> {
-  features = @brand.features.filter(feature => not removed.has(feature))
-  World { ..self, brand: Brand { ..@brand, features } }.label()
+  @without_features(removed).label()
+}
+
+fn World.drops_together(self, topic: Topic, named: [Text]) -> Bool {
+  not @label_without(named).has(topic)
+    and named.all(spared => @label_without(named.filter(feature => feature != spared)).has(topic))
 }
 
 test "the advice agrees with the model's label of each smaller brand" (seed: u64) {
@@ -73,22 +77,14 @@ fn expect_true_advice(world: World) {
     match removal.drop {
       :any_of(named) => expect named == dropping and not named.is_empty()
       :unavoidable => expect dropping.is_empty() and world.label_without(features).has(topic)
-      :all_of(named) => {
-        expect dropping.is_empty() and not world.label_without(named).has(topic)
-        for spared in named {
-          expect world.label_without(named.filter(feature => feature != spared)).has(topic)
-        }
-      }
+      :all_of(named) => expect dropping.is_empty() and world.drops_together(topic, named)
     }
   }
 }
 
 fn World.dropping_services(self, topic: Topic) -> List<Text> {
   if not @label_without(@brand.features).has(topic) { return [] }
-  @brand.services.filter(removed => {
-    services = @brand.services.filter(service => service != removed)
-    not World { ..self, brand: Brand { ..@brand, services } }.label().has(topic)
-  })
+  @brand.services.filter(service => not @without_service(service).label().has(topic))
 }
 
 test "where no features drop a topic, the random apps often have none, one and several services that do" {
@@ -101,14 +97,8 @@ test "where no features drop a topic, the random apps often have none, one and s
 fn World.stop(self, topic: Topic, mark: Mark) -> Stop? {
   if not @marks(topic, mark) { return none }
   Stop {
-    features: @brand.features.filter(removed => {
-      features = @brand.features.filter(feature => feature != removed)
-      not World { ..self, brand: Brand { ..@brand, features } }.marks(topic, mark)
-    }),
-    services: @brand.services.filter(removed => {
-      services = @brand.services.filter(service => service != removed)
-      not World { ..self, brand: Brand { ..@brand, services } }.marks(topic, mark)
-    }),
+    features: @brand.features.filter(name => not @without_features([name]).marks(topic, mark)),
+    services: @brand.services.filter(name => not @without_service(name).marks(topic, mark)),
   }
 }
 
@@ -179,11 +169,6 @@ test "of two sets that would do, a joint drop names the one for a brand that lis
     drop: :all_of(["store_finder", "delivery"]),
     unlinking: [],
   }
-}
-
-fn World.drops_together(self, topic: Topic, named: [Text]) -> Bool {
-  not @label_without(named).has(topic)
-    and named.all(spared => @label_without(named.filter(feature => feature != spared)).has(topic))
 }
 
 test "a joint drop is as if the brand listed what's brought, wherever that advice is right" (
