@@ -1,12 +1,10 @@
-import ./label { derive }
+import ./label { label_of }
 import ./samples
-import ./trace { trace }
 
 // The label has linked taps for analytics, among others.
 fn problems(declared: [Declaration]) -> List<Text> {
-  app = samples.app()
-  enabled = samples.brand(["accounts"], ["metrics"]).enabled_modules(app)
-  found = findings(derive(trace(app, enabled), samples.store()), samples.store(), declared)
+  label = label_of(samples.app(), samples.brand(["accounts"], ["metrics"]))
+  found = findings(label, samples.store(), declared)
   found.map(finding => "{finding.problem} {finding.topic.data_type}")
 }
 

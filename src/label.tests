@@ -1,10 +1,12 @@
 import ./app { App, Module, Send }
+import ./brand { Brand }
 import ./model { World }
 import ./samples
-import ./trace { trace }
+import ./trace { trace_of }
 
-fn label_of(app: App, features: List<Text>, services: List<Text>) -> Label {
-  derive(trace(app, samples.brand(features, services).enabled_modules(app)), samples.store())
+// Unlike a Labeler, this doesn't check the app, so a test can edit it freely.
+pub fn label_of(app: App, brand: Brand, store: Store = samples.store()) -> Label {
+  derive(trace_of(app, brand), store)
 }
 
 fn lines(label: Label) -> List<Text> {
@@ -12,12 +14,12 @@ fn lines(label: Label) -> List<Text> {
 }
 
 test "data that stays on the phone isn't disclosed" {
-  expect lines(label_of(samples.app(), ["coupons", "store_finder", "ads"], []))
+  expect lines(label_of(samples.app(), samples.brand(["coupons", "store_finder", "ads"])))
     == ["Crash Data/App Functionality/false"]
 }
 
 test "a label follows the store's order" {
-  expect lines(label_of(samples.app(), ["accounts", "shop"], ["metrics"])) == [
+  expect lines(label_of(samples.app(), samples.brand(["accounts", "shop"], ["metrics"]))) == [
     "Email Address/App Functionality/true",
     "User ID/App Functionality/true",
     "Purchase History/Analytics/false",
@@ -30,16 +32,14 @@ test "a label follows the store's order" {
 test "a topic that arises both unlinked and linked is listed once, with the linked path" {
   var app = samples.app()
   app.modules["basket"].sends.insert(0, Send { data: ["orders"], to: "crash_desk" })
-  label = label_of(app, ["accounts", "shop"], [])
+  label = label_of(app, samples.brand(["accounts", "shop"]))
   expect lines(label).filter(line => line.starts_with("Purchase"))
     == ["Purchase History/App Functionality/true"]
   disclosure = label[Topic { data_type: "Purchase History", purpose: "App Functionality" }]
   expect disclosure.path.hops.map(hop => hop.to.module) == ["backend"]
 }
 
-fn derived(world: World) -> Label {
-  derive(trace(world.app, world.brand.enabled_modules(world.app)), world.store)
-}
+fn derived(world: World) -> Label { label_of(world.app, world.brand, world.store) }
 
 test "a label agrees with the model" (seed: u64) {
   for world in model.worlds(seed) {
@@ -64,7 +64,7 @@ test "of two services that call for the same disclosure, the nearer is named" {
   var app = samples.app()
   app.modules["maps"].sends.push(Send { data: ["position"], to: "backend" })
   topic = Topic { data_type: "Precise Location", purpose: "App Functionality" }
-  expect label_of(app, ["store_finder"], ["maps"])[topic].place.module == "maps"
+  expect label_of(app, samples.brand(["store_finder"], ["maps"]))[topic].place.module == "maps"
 }
 
 test "no nearer service calls for the same disclosure, with the same link" (seed: u64) {

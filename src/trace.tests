@@ -1,9 +1,12 @@
 import ./app { Combination, Module, Send }
+import ./brand { Brand }
 import ./model
 import ./samples
 
+pub fn trace_of(app: App, brand: Brand) -> Trace { trace(app, brand.enabled_modules(app)) }
+
 fn state(app: App, features: List<Text>, module: Str, data: Str) -> Str {
-  traced = trace(app, samples.brand(features, ["metrics", "ad_network"]).enabled_modules(app))
+  traced = trace_of(app, samples.brand(features, ["metrics", "ad_network"]))
   place = Place { module, data }
   if traced.is_linked(place) {
     "linked"
@@ -74,7 +77,7 @@ test "a message is joined on the phone too, and the link names its sender" {
   var app = samples.app()
   app.modules["shell"].sends.push(Send { data: ["taps", "crashes"], to: "events" })
   app.modules["events"].sends.push(Send { data: ["crashes"], to: "crash_desk" })
-  traced = trace(app, samples.brand(["accounts"]).enabled_modules(app))
+  traced = trace_of(app, samples.brand(["accounts"]))
   link = traced.link_to(Place { module: "crash_desk", data: "crashes" }) else panic("it's linked")
   expect link.spread.hops.map(hop => hop.how) == [:joined, :sent_together("shell"), :sent]
 }
@@ -91,7 +94,7 @@ test "a join at a sender names the receiver, unless another step there joins the
 }
 
 fn last_step_to_position(app: App) -> hops.How? {
-  traced = trace(app, samples.brand(["accounts", "finder"]).enabled_modules(app))
+  traced = trace_of(app, samples.brand(["accounts", "finder"]))
   link = try traced.link_to(Place { module: "backend", data: "position" })
   link.spread.hops.last()?.how
 }
@@ -122,7 +125,7 @@ test "plain data that's made, and is linked some other way, doesn't link its par
 
 test "a link is explained from where its identifier was collected" {
   app = samples.app()
-  traced = trace(app, samples.brand(["accounts"], ["metrics"]).enabled_modules(app))
+  traced = trace_of(app, samples.brand(["accounts"], ["metrics"]))
   link = traced.link_to(Place { module: "metrics", data: "taps" }) else panic("it's linked")
   expect link.identifier.start == Place { module: "login", data: "account_id" }
   expect (link.identifier.hops + link.spread.hops).map(hop => hop.how) == [:sent, :joined, :sent]
@@ -131,7 +134,7 @@ test "a link is explained from where its identifier was collected" {
 test "the random apps often have a link that comes by a join at a message's receiver" {
   worlds = List.filled_by(200, seed => model.random_world(u64(seed)))
   expect worlds.count(world => {
-    traced = trace(world.app, world.brand.enabled_modules(world.app))
+    traced = trace_of(world.app, world.brand)
     traced.linked.arrivals.any(
       (_, arrival) => arrival is some(hop) and hop.how is :sent_together(_)
     )
@@ -141,7 +144,7 @@ test "the random apps often have a link that comes by a join at a message's rece
 test "the random apps often have a link that comes by a join at a message's sender" {
   worlds = List.filled_by(200, seed => model.random_world(u64(seed)))
   expect worlds.count(world => {
-    traced = trace(world.app, world.brand.enabled_modules(world.app))
+    traced = trace_of(world.app, world.brand)
     traced.linked.arrivals.any(
       (_, arrival) => arrival is some(hop) and hop.how is :sent_together_to(_)
     )
@@ -150,7 +153,7 @@ test "the random apps often have a link that comes by a join at a message's send
 
 test "data is held and linked just where the model says, on the phone too" (seed: u64) {
   for world in model.worlds(seed) {
-    traced = trace(world.app, world.brand.enabled_modules(world.app))
+    traced = trace_of(world.app, world.brand)
     expect Map.of(traced.places(), place => ((place.module, place.data), traced.is_linked(place)))
       == world.state()
   }
