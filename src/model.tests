@@ -48,9 +48,9 @@ fn random_module(edit rng: random.Rng, name: Text) -> Module {
   module
 }
 
-// This nearly always has slips.
-fn draft_world(seed: u64) -> World {
-  var rng = random.new(seed)
+// This nearly always has slips. Each kind of world goes on drawing from the same `rng`, since a new
+// one with the same seed would repeat the draft's choices.
+fn draft_world(edit rng: random.Rng) -> World {
   var app = App { data: Map.of(plain_data, name => (name, Kind.plain)), modules: Map() }
   app.data["id"] = :identifier
   for name in phone_modules + services { app.modules[name] = random_module(edit rng, name) }
@@ -103,12 +103,15 @@ fn World.without_slips(self) -> World {
   world
 }
 
-pub fn random_world(seed: u64) -> World { draft_world(seed).without_slips() }
+pub fn random_world(seed: u64) -> World {
+  var rng = random.new(seed)
+  draft_world(edit rng).without_slips()
+}
 
 // A world in which "a" is mostly made from "b", and "b" from "c", and in which features share their
 // modules. `random_world` seldom has both, and it takes both to test a joint drop of made data.
 pub fn layered_world(seed: u64) -> World {
-  var world = draft_world(seed), rng = random.new(~seed)
+  var rng = random.new(seed), world = draft_world(edit rng)
   for name in phone_modules + services {
     edit module = world.app.modules[name]
     module.collects.retain(data => data != "a" and data != "b")
@@ -128,7 +131,7 @@ pub fn layered_world(seed: u64) -> World {
 // A world of third parties, one of which gets only unlinked messages. `random_world` seldom has a
 // disclosure that's shared with one service, and tracking in another that's further off.
 pub fn third_party_world(seed: u64) -> World {
-  var world = draft_world(seed)
+  var rng = random.new(seed), world = draft_world(edit rng)
   world.store.asks_sharing = true
   world.store.tracking_purposes.push("PQ")
   for name in phone_modules + services {
@@ -146,8 +149,13 @@ pub fn third_party_world(seed: u64) -> World {
 
 // A world whose features bring services, which the brand may or may not list too.
 pub fn bringing_world(seed: u64) -> World {
-  var rng = random.new(seed +% 2)
-  var world = if rng.below(2) == 0 { third_party_world(seed) } else { layered_world(seed) }
+  var rng = random.new(seed)
+  var world = if rng.below(2) == 0 {
+    third_party_world(rng.next())
+  } else {
+    layered_world(rng.next())
+  }
+
   for feature in features {
     world.app.features[feature].append(some_of(edit rng, services, 40))
   }
@@ -159,7 +167,7 @@ pub fn bringing_world(seed: u64) -> World {
 // A world in which data leaves the phone even with no features, and a feature may bring a service.
 // The store exempts s2, which is the main way to s3, so a disclosure often depends on both.
 pub fn always_on_world(seed: u64) -> World {
-  var world = draft_world(seed), rng = random.new(seed +% 4)
+  var rng = random.new(seed), world = draft_world(edit rng)
   for name in phone_modules {
     edit module = world.app.modules[name]
     module.always_on = rng.below(2) == 0
@@ -194,8 +202,8 @@ pub fn World.without_service(self, removed: Text) -> World {
 
 // A world with one edit to its app, which may or may not make a slip.
 pub fn world_with_edited_app(seed: u64) -> World {
-  var rng = random.new(seed +% 1)
-  var world = if rng.below(2) == 0 { random_world(seed) } else { layered_world(seed) }
+  var rng = random.new(seed)
+  var world = if rng.below(2) == 0 { random_world(rng.next()) } else { layered_world(rng.next()) }
   data = one_of(edit rng, plain_data)
   edit module = world.app.modules[one_of(edit rng, phone_modules + services)]
   match rng.below(4) {
@@ -211,7 +219,7 @@ pub fn world_with_edited_app(seed: u64) -> World {
 // A world in which most messages to one service are forgotten or emptied. That service passes
 // nothing on, since otherwise its own steps would give the slip away.
 pub fn world_with_forgotten_sends(seed: u64) -> World {
-  var draft = draft_world(seed), rng = random.new(seed +% 3)
+  var rng = random.new(seed), draft = draft_world(edit rng)
   service = one_of(edit rng, services)
   draft.app.modules[service].sends.clear()
   draft.app.modules[service].combines.clear()
