@@ -1,5 +1,9 @@
 #!/usr/bin/env python3
-"""Runs the built program, $PROGRAM, on forty brands of a large app, and on two very long chains."""
+"""Runs the built program, $PROGRAM, on the largest inputs, checks its answers and prints its times.
+
+Those are forty brands of a large app, a long chain of sends, a long chain of joins, and a brand that
+lists very many services. It also checks the exit code for output that can't be written.
+"""
 import json
 import os
 import random
@@ -8,7 +12,7 @@ import tempfile
 import time
 
 FEATURES, SERVICES, KINDS, BRANDS = 60, 30, 80, 40
-CHAIN = 100_000
+CHAIN_SENDS, CHAIN_JOINS, LISTED_SERVICES = 100_000, 10_000, 10_000
 
 
 def save(name, value):
@@ -17,10 +21,14 @@ def save(name, value):
     return name
 
 
-def run(exit_code, *args):
+def save_inputs(app, store, *brands):
+    return [save("app", app), save("store", store)] + [save(brand["name"], brand) for brand in brands]
+
+
+def run(exit_code, command, files):
     start = time.monotonic()
-    done = subprocess.run([os.environ["PROGRAM"], *args], capture_output=True, text=True)
-    print(f"{args[0]} {args[1]}: {time.monotonic() - start:.2f} s")
+    done = subprocess.run([os.environ["PROGRAM"], command, *files], capture_output=True, text=True)
+    print(f"  {command}: {time.monotonic() - start:.2f} s")
     assert done.returncode == exit_code, (done.returncode, done.stderr)
     return done.stdout
 
@@ -103,82 +111,82 @@ def forty_brands(store_asks, features_bring=False):
     if features_bring:
         for names in app["features"].values():
             names.append(rng.choice(services))
-    title = "brought services" if features_bring else "third parties" if store_asks else "app"
-    files = [save(title, app), save("store", store)] + [save(b["name"], b) for b in brands]
-    labels = [declarations(label) for label in run(0, "label", *files).split("\n\n")]
+    files = save_inputs(app, store, *brands)
+    labels = [declarations(label) for label in run(0, "label", files).split("\n\n")]
     total = sum(map(len, labels))
     assert len(labels) == BRANDS and all(labels)
-    assert run(1, "check", *files).count("  missing: ") == total
-    drops = run(0, "drops", *files)
+    assert run(1, "check", files).count("  missing: ") == total
+    drops = run(0, "drops", files)
     assert drops.count("  to drop it, remove ") == total
     for mark, activity in [("shared", "sharing"), ("tracking", "tracking")]:
         marked = sum(mark in declaration for label in labels for declaration in label)
         assert (marked > 0) == store_asks
         assert drops.count(f"to stop {activity}, ") + drops.count(f"no one removal stops {activity}") == marked
-    assert run(0, "trace", *files).count("(Store)") == BRANDS
+    assert run(0, "trace", files).count("(Store)") == BRANDS
 
     for brand, label in zip(brands, labels):
         save(brand["name"], brand | {"declared": {"Store": label}})
-    assert run(0, "check", *files).count("The declarations match the label.") == BRANDS
+    assert run(0, "check", files).count("The declarations match the label.") == BRANDS
 
     if features_bring:
-        unlisted = {command: run(0, command, *files) for command in ["label", "check", "trace"]}
+        unlisted = {command: run(0, command, files) for command in ["label", "check", "trace"]}
         for brand, label in zip(brands, labels):
             brought = [app["features"][feature][-1] for feature in brand["features"]]
             save(brand["name"], brand | {"services": brand["services"] + brought, "declared": {"Store": label}})
-        assert unlisted == {command: run(0, command, *files) for command in unlisted}
+        assert unlisted == {command: run(0, command, files) for command in unlisted}
 
 
-def long_chain():
+def long_chain_of_sends():
+    """A linked place is passed from one phone module to the next, and at last to a service."""
     modules = {
-        f"m{i}": {"runs": "phone", "sends": [{"data": ["place"], "to": f"m{i + 1}"}]} for i in range(CHAIN)
+        f"m{i}": {"runs": "phone", "sends": [{"data": ["place"], "to": f"m{i + 1}"}]} for i in range(CHAIN_SENDS)
     }
     modules["m0"] |= {"collects": ["id", "place"], "combines": [{"data": ["id", "place"]}]}
     features = {"relay": list(modules)}
-    modules[f"m{CHAIN}"] = {"runs": "outside", "always_on": True, "purposes": ["ads"]}
+    modules[f"m{CHAIN_SENDS}"] = {"runs": "outside", "always_on": True, "purposes": ["ads"]}
     app = {"data": {"id": "identifier", "place": "plain"}, "modules": modules, "features": features}
     store = {"name": "S", "data_types": {"Place": ["place"]}, "purposes": {"Ads": ["ads"]}, "exempt_data": ["id"]}
     brand = {"name": "B", "features": ["relay"], "services": []}
-    files = [save("chain", app), save("store", store), save("brand", brand)]
-    label = run(0, "label", *files)
-    assert "Ads, linked" in label and label.count(" sends place to ") == 2 * CHAIN
-    assert run(0, "drops", *files).endswith("to drop it, remove relay\n")
+    files = save_inputs(app, store, brand)
+    label = run(0, "label", files)
+    assert "Ads, linked" in label and label.count(" sends place to ") == 2 * CHAIN_SENDS
+    assert run(0, "drops", files).endswith("to drop it, remove relay\n")
 
-    modules[f"m{CHAIN}"]["third_party"] = True
-    files[:2] = save("tracking chain", app), save("store", store | {"asks_sharing": True, "tracking_purposes": ["Ads"]})
-    label = run(0, "label", *files)
-    assert "Ads, linked, shared, tracking" in label and label.count(" sends place to ") == 5 * CHAIN
-    assert run(0, "drops", *files).endswith("to stop tracking, remove relay\n")
+    modules[f"m{CHAIN_SENDS}"]["third_party"] = True
+    print("The same, to a third party that tracks")
+    save_inputs(app, store | {"asks_sharing": True, "tracking_purposes": ["Ads"]}, brand)
+    label = run(0, "label", files)
+    assert "Ads, linked, shared, tracking" in label and label.count(" sends place to ") == 5 * CHAIN_SENDS
+    assert run(0, "drops", files).endswith("to stop tracking, remove relay\n")
 
 
 def long_chain_of_joins():
     """Each service gets a linked key from the last, and from the phone that key with the next."""
-    size = CHAIN // 10
-    keys = [f"key{i}" for i in range(size + 1)]
+    keys = [f"key{i}" for i in range(CHAIN_JOINS + 1)]
     modules = {}
-    for i in range(size):
+    for i in range(CHAIN_JOINS):
         pair = keys[i : i + 2]
         modules[f"m{i}"] = {"runs": "phone", "collects": pair, "sends": [{"data": pair, "to": f"s{i}"}]}
     features = {"first": ["m0"], "rest": list(modules)[1:]}
-    for i in range(size):
-        onward = [{"data": [keys[i + 1]], "to": f"s{i + 1}"}] if i + 1 < size else []
+    for i in range(CHAIN_JOINS):
+        onward = [{"data": [keys[i + 1]], "to": f"s{i + 1}"}] if i + 1 < CHAIN_JOINS else []
         modules[f"s{i}"] = {"runs": "outside", "always_on": True, "purposes": ["ads"], "sends": onward}
     app = {"data": dict.fromkeys(keys, "plain") | {"key0": "identifier"}, "modules": modules, "features": features}
     store = {"name": "S", "data_types": {"Last": keys[-1:]}, "purposes": {"Ads": ["ads"]}, "exempt_data": keys[:-1]}
     brand = {"name": "B", "features": ["first", "rest"], "services": []}
-    files = [save("joins", app), save("store", store), save("brand", brand)]
-    label = run(0, "label", *files)
-    assert "Ads, linked" in label and label.count(", sent together by ") == size - 1
-    assert run(0, "drops", *files).endswith("to unlink it, remove first\n")
+    files = save_inputs(app, store, brand)
+    label = run(0, "label", files)
+    assert "Ads, linked" in label and label.count(", sent together by ") == CHAIN_JOINS - 1
+    assert run(0, "drops", files).endswith("to unlink it, remove first\n")
 
     modules["m1"]["collects"] = ["key1"]
-    save("joins", app)
-    assert run(2, "label", *files) == ""
+    save("app", app)
+    assert run(2, "label", files) == ""
 
 
 def many_listed_services():
     """The phone always sends to each of many services, and just the first passes that on for ads."""
-    services = [f"s{i}" for i in range(CHAIN // 10)]
+    services = [f"s{i}" for i in range(LISTED_SERVICES)]
     modules = {name: {"runs": "outside", "purposes": ["run"]} for name in services}
     modules["s0"]["sends"] = [{"data": ["place"], "to": "network"}]
     modules["network"] = {"runs": "outside", "purposes": ["ads"]}
@@ -187,8 +195,8 @@ def many_listed_services():
     app = {"data": {"place": "plain"}, "modules": modules}
     store = {"name": "S", "data_types": {"Place": ["place"]}, "purposes": {"Ads": ["ads"], "Running": ["run"]}}
     brand = {"name": "B", "features": [], "services": services + ["network"]}
-    files = [save("listed services", app), save("store", store), save("brand", brand)]
-    assert run(0, "drops", *files).splitlines()[1:] == [
+    files = save_inputs(app, store, brand)
+    assert run(0, "drops", files).splitlines()[1:] == [
         "  Place for Ads",
         "    it stays even with no features",
         "    to drop it, remove service s0 or service network",
@@ -197,17 +205,17 @@ def many_listed_services():
     ]
 
     sends.pop()
-    save("listed services", app)
-    assert run(2, "drops", *files) == ""
+    save("app", app)
+    assert run(2, "drops", files) == ""
 
 
 def lost_output():
     """A label that couldn't be written mustn't pass for a whole one."""
-    files = [
-        save("empty app", {"data": {}, "modules": {}}),
-        save("empty store", {"name": "S", "data_types": {}, "purposes": {}}),
-        save("empty brand", {"name": "B", "features": [], "services": []}),
-    ]
+    files = save_inputs(
+        {"data": {}, "modules": {}},
+        {"name": "S", "data_types": {}, "purposes": {}},
+        {"name": "B", "features": [], "services": []},
+    )
     with open("/dev/full", "w") as full:
         done = subprocess.run([os.environ["PROGRAM"], "label", *files], stdout=full, stderr=subprocess.PIPE)
     assert done.returncode == 3 and done.stderr.startswith(b"labels: output was lost: "), done
@@ -215,10 +223,16 @@ def lost_output():
 
 with tempfile.TemporaryDirectory() as scratch:
     os.chdir(scratch)
+    print("Forty brands")
     forty_brands(store_asks=False)
+    print("Forty brands, if the store asks about sharing and tracking")
     forty_brands(store_asks=True)
+    print("The same, if each feature brings a service")
     forty_brands(store_asks=True, features_bring=True)
-    long_chain()
+    print(f"A chain of {CHAIN_SENDS:,} sends")
+    long_chain_of_sends()
+    print(f"A chain of {CHAIN_JOINS:,} joins")
     long_chain_of_joins()
+    print(f"A brand that lists {LISTED_SERVICES:,} services")
     many_listed_services()
     lost_output()
