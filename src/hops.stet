@@ -1,28 +1,42 @@
 // The single steps by which data, or a link to a person, gets from one place to the next.
-import ./app { App, Combination, Send }
+import ./app { App, Combination, Module, Send }
+import ./inboxes { Inboxes, is_in_an_inbox, receiver_joins_from }
 
 // One kind of data, in one module.
 pub data Place { module: Text, data: Text }
 
 pub data Hop { from: Place, to: Place, how: How }
 
+// A message with no `unlinked_by` passes a link from one kind of its data to another in three ways.
+// Say that it has a session and a position:
+//
+// - `sent_with` crosses with the message. The session is linked in the sender, so the position is
+//   linked in the receiver.
+// - `sent_together` stays in the receiver. The session is linked there, however that came
+//   about, so the position is too.
+// - `sent_together_to` stays in the sender, and only if that's a service. The session is linked
+//   there, so the position is too.
+//
+// A route takes the fewest hops, so it prefers `sent_with` to a send and a join that end in the
+// same place. Between the same two places it prefers `joined`, then `sent_together`, and then
+// `sent_together_to`.
 pub type How =
   | sent
   | sent_unlinked(Text)  // This holds the name of the step that removes the link.
   | made
-  | joined
-  | sent_with  // The two kinds of data are in one message, and `to` is at its receiver.
-  | sent_together(Text)  // They're joined where they arrive in one message. This holds its sender.
-  | sent_together_to(Text)  // They're joined in a service that sends both. This holds the receiver.
+  | joined  // The two kinds of data are in one combination.
+  | sent_with
+  | sent_together(Text)     // This holds the message's sender.
+  | sent_together_to(Text)  // This holds the message's receiver.
 
 pub table moves_data(how: How) -> Bool {
   :sent or :sent_unlinked(_) or :made                                => true
   :joined or :sent_with or :sent_together(_) or :sent_together_to(_) => false
 }
 
-pub table passes_link(how: How) -> Bool {
-  :sent or :made or :joined or :sent_with or :sent_together(_) or :sent_together_to(_) => true
-  :sent_unlinked(_) => false
+pub table removes_link(how: How) -> Bool {
+  :sent_unlinked(_) => true
+  :sent or :made or :joined or :sent_with or :sent_together(_) or :sent_together_to(_) => false
 }
 
 // The module whose send or combination this hop is part of.
@@ -33,29 +47,43 @@ pub fn Hop.source(self) -> Str {
 // Whether the developers described this hop, whichever modules are enabled.
 pub spec fn is_described(app: App, hop: Hop) -> Bool {
   app.modules.get(hop.source()) is some(module)
-    and ((any send in module.sends { is_in_send(send, hop) })
-      or (module.runs is :outside and any send in module.sends { is_joined_at_sender(send, hop) })
+    and ((any send in module.sends { is_in_send(module, send, hop) })
       or (any combination in module.combines { is_in_combination(app, combination, hop) }))
 }
 
-pub spec fn is_in_send(send: Send, hop: Hop) -> Bool {
+spec fn is_in_send(sender: Module, send: Send, hop: Hop) -> Bool {
+  is_crossing(send, hop)
+    or is_joined_at_receiver(send, hop)
+    or (sender.runs is :outside and is_joined_at_sender(send, hop))
+}
+
+// The hop goes with the message, from its sender to its receiver.
+spec fn is_crossing(send: Send, hop: Hop) -> Bool {
   is_same_data = hop.from.data == hop.to.data
   hop.to.module == send.to and send.data.has(hop.from.data) and match hop.how {
     :sent => is_same_data and send.unlinked_by is none
     :sent_unlinked(step) => is_same_data and send.unlinked_by == step
-    :sent_with => not is_same_data and send.data.has(hop.to.data) and send.unlinked_by is none
-    :sent_together(_) => not is_same_data
-      and send.data.has(hop.to.data)
-      and send.unlinked_by is none
-      and hop.from.module == send.to
-    :made | :joined | :sent_together_to(_) => false
+    :sent_with => ties_together(send, hop)
+    :made | :joined | :sent_together(_) | :sent_together_to(_) => false
   }
+}
+
+pub spec fn is_joined_at_receiver(send: Send, hop: Hop) -> Bool {
+  hop.how is :sent_together(_)
+    and hop.from.module == send.to
+    and hop.to.module == send.to
+    and ties_together(send, hop)
 }
 
 spec fn is_joined_at_sender(send: Send, hop: Hop) -> Bool {
   hop.how == :sent_together_to(send.to)
-    and send.unlinked_by is none
     and hop.to.module == hop.from.module
+    and ties_together(send, hop)
+}
+
+// The hop is between two kinds of data that are both in the message, which keeps its links.
+spec fn ties_together(send: Send, hop: Hop) -> Bool {
+  send.unlinked_by is none
     and hop.to.data != hop.from.data
     and send.data.has(hop.from.data)
     and send.data.has(hop.to.data)
@@ -91,31 +119,36 @@ pub fn moves_from(app: App, from: Place) -> List<Hop> {
     + module.combines.flat_map(combination => combination_moves(combination, from))
 }
 
-// Lists the hops from one place, apart from the joins in its inbox and those of
-// `sender_joins_from`.
-pub fn hops_from(app: App, from: Place) -> List<Hop> {
+// Lists every hop from one place, in the order that a route prefers them. A join at a receiver is
+// described in another module, so those are the ones in `inboxes`.
+pub fn hops_from(app: App, inboxes: Inboxes, from: Place) -> List<Hop> {
   claim every hop: Hop {
-    result.has(hop)
-      == (hop.from == from
-        and is_described(app, hop)
-        and hop.how is not :sent_together(_) | :sent_together_to(_))
+    result.has(hop) == (hop.from == from and is_known(app, inboxes, hop))
   }
 
-  module = app.modules.get(from.module) else return []
-  module.sends.flat_map(send => send_hops(send, from))
+  receiver_joins = receiver_joins_from(inboxes, from)
+  module = app.modules.get(from.module) else return receiver_joins
+  module.sends.flat_map(send => crossings(send, from))
     + module.combines.flat_map(combination => combination_hops(app, combination, from))
+    + receiver_joins
+    + sender_joins_from(module, from)
+}
+
+pub spec fn is_known(app: App, inboxes: Inboxes, hop: Hop) -> Bool {
+  if hop.how is :sent_together(_) { is_in_an_inbox(inboxes, hop) } else { is_described(app, hop) }
 }
 
 // Lists the hops from one place in a service to the rest of each message that its data goes out in.
-pub fn sender_joins_from(app: App, from: Place) -> List<Hop> {
+fn sender_joins_from(sender: Module, from: Place) -> List<Hop> {
   claim every hop: Hop {
     result.has(hop)
-      == (hop.from == from and is_described(app, hop) and hop.how is :sent_together_to(_))
+      == (hop.from == from
+        and sender.runs is :outside
+        and any send in sender.sends { is_joined_at_sender(send, hop) })
   }
 
-  module = app.modules.get(from.module) else return []
-  if module.runs is :phone { return [] }
-  module.sends.flat_map(send => sender_joins(send, from))
+  if sender.runs is :phone { return [] }
+  sender.sends.flat_map(send => sender_joins(send, from))
 }
 
 fn sender_joins(send: Send, from: Place) -> List<Hop> {
@@ -129,7 +162,7 @@ fn sender_joins(send: Send, from: Place) -> List<Hop> {
 
 fn send_moves(send: Send, from: Place) -> List<Hop> {
   claim every hop: Hop {
-    result.has(hop) == (hop.from == from and is_in_send(send, hop) and moves_data(hop.how))
+    result.has(hop) == (hop.from == from and is_crossing(send, hop) and moves_data(hop.how))
   }
 
   if not send.data.has(from.data) { return [] }
@@ -137,10 +170,9 @@ fn send_moves(send: Send, from: Place) -> List<Hop> {
   [Hop { from, to: Place { module: send.to, data: from.data }, how }]
 }
 
-fn send_hops(send: Send, from: Place) -> List<Hop> {
+fn crossings(send: Send, from: Place) -> List<Hop> {
   claim every hop: Hop {
-    result.has(hop)
-      == (hop.from == from and is_in_send(send, hop) and hop.how is not :sent_together(_))
+    result.has(hop) == (hop.from == from and is_crossing(send, hop))
   }
 
   moves = send_moves(send, from)

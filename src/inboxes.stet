@@ -1,7 +1,7 @@
 // Sorts messages by receiver. A message is described at its sender, so without this, finding what's
 // joined in one module would mean reading the whole app.
 import ./app { App }
-import ./hops { Hop, Place, hops_to_others, is_described, is_in_send }
+import ./hops { Hop, Place, hops_to_others, is_described, is_joined_at_receiver }
 
 pub type Inboxes = Map<Text, List<Message>>
 
@@ -44,7 +44,7 @@ pub fn inboxes_of(app: App, senders: Set<Text>) -> Inboxes {
         is_in_an_inbox(inboxes, hop)
           == (is_in_an_inbox(before, hop)
             or (hop.how == :sent_together(sender)
-              and any done in module.sends[..at] { is_in_send(done, hop) }))
+              and any done in module.sends[..at] { is_joined_at_receiver(done, hop) }))
       }
 
       if send.unlinked_by is none and send.data.size > 1 {
@@ -57,7 +57,7 @@ pub fn inboxes_of(app: App, senders: Set<Text>) -> Inboxes {
 }
 
 // Lists the hops from one place to the rest of each message that its data comes in.
-pub fn joins_from(inboxes: Inboxes, from: Place) -> List<Hop> {
+pub fn receiver_joins_from(inboxes: Inboxes, from: Place) -> List<Hop> {
   claim every hop: Hop {
     result.has(hop) == (hop.from == from and is_in_an_inbox(inboxes, hop))
   }

@@ -1,7 +1,7 @@
 // A breadth-first search along hops, which remembers how it got to each place.
 import ./app { App }
-import ./hops { Hop, Place, hops_from, is_described, moves_data, moves_from, sender_joins_from }
-import ./inboxes { Inboxes, is_in_an_inbox, joins_from }
+import ./hops { Hop, Place, hops_from, is_described, is_known, moves_data, moves_from }
+import ./inboxes { Inboxes }
 
 pub data Route { start: Place, hops: List<Hop> }
 
@@ -36,11 +36,7 @@ pub type Trail = moves | moves_and_joins(Inboxes)
 pub spec fn Trail.has(self, app: App, hop: Hop) -> Bool {
   match self {
     :moves => is_described(app, hop) and moves_data(hop.how)
-    :moves_and_joins(inboxes) => if hop.how is :sent_together(_) {
-      is_in_an_inbox(inboxes, hop)
-    } else {
-      is_described(app, hop)
-    }
+    :moves_and_joins(inboxes) => is_known(app, inboxes, hop)
   }
 }
 
@@ -50,8 +46,7 @@ fn Trail.hops_from(self, app: App, from: Place) -> List<Hop> {
 
   match self {
     :moves => moves_from(app, from)
-    :moves_and_joins(inboxes) =>
-      hops_from(app, from) + joins_from(inboxes, from) + sender_joins_from(app, from)
+    :moves_and_joins(inboxes) => hops_from(app, inboxes, from)
   }
 }
 

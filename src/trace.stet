@@ -1,7 +1,7 @@
 // Follows data through a brand's enabled modules: first where it gets to, and then where it's
 // linked to a person.
 import ./app { App }
-import ./hops { Hop, Place, is_described, passes_link }
+import ./hops { Hop, Place, is_described, removes_link }
 import ./inboxes { inboxes_of }
 import ./reach { Reach, Route, search }
 
@@ -101,7 +101,7 @@ fn can_move(enabled: Set<Text>, hop: Hop) -> Bool {
 // receiver may have got the same kind of data from someone else. And a message that doesn't arrive,
 // since its receiver is off, joins nothing at its sender.
 fn can_link(held: Reach, hop: Hop) -> Bool {
-  passes_link(hop.how)
+  not removes_link(hop.how)
     and held.has(hop.to)
     and held.has(Place { module: hop.source(), data: hop.from.data })
     and held.has(Place { module: hop.source(), data: hop.to.data })
