@@ -1,7 +1,7 @@
 // The library's entry point. A Labeler answers for any brand of one app, in one store's words.
 pub module
 
-import ./src/app { validate_services, validate_steps }
+import ./src/app
 import ./src/audit { findings, is_true, says_exactly }
 import ./src/brand { any_turns_on }
 import ./src/definitions
@@ -12,6 +12,7 @@ import ./src/label { derive }
 import ./src/marks { earns_mark }
 import ./src/proved
 import ./src/reach
+import ./src/refusal { validate_together }
 import ./src/removal { is_right, is_right_stop, removals }
 import ./src/trace as tracing { Trace, is_real_path, trace }
 
@@ -27,6 +28,7 @@ pub type Mark = definitions.Mark
 pub type Brand = brand.Brand
 pub type Declaration = audit.Declaration
 pub type Invalid = app.Invalid
+pub type Refusal = refusal.Refusal
 
 // What a caller gets back.
 pub type Label = label.Label
@@ -49,17 +51,6 @@ pub type Fate = fate.Fate
 pub type Labeler { pub readonly app: App, pub readonly store: Store }
   claim @app.is_valid() and @store.is_valid(@app) and @store.is_answered_by(@app)
 
-pub type Refusal = bad_app(Invalid) | bad_store(Invalid)
-
-pub Refusal is Shown {
-  fn text(self) -> Text {
-    match self {
-      :bad_app(e) => "in the app, {e.message}"
-      :bad_store(e) => "in the store, {e.message}"
-    }
-  }
-}
-
 pub fn Labeler.new(take app: App, take store: Store) -> Labeler fails Refusal {
   claim never panics
   claim succeeds
@@ -70,14 +61,7 @@ pub fn Labeler.new(take app: App, take store: Store) -> Labeler fails Refusal {
     identical(result.app, old app) and identical(result.store, old store)
   }
 
-  held = validate_steps(app) catch e { fail Refusal.bad_app(e) }
-  store.validate(app) catch e { fail Refusal.bad_store(e) }
-  if store.asks(:shared) or store.asks(:tracking) {
-    app.validate_parties() catch e { fail Refusal.bad_app(e) }
-  }
-
-  // This comes last, so that any other slip is the one that's named.
-  validate_services(app, held) catch e { fail Refusal.bad_app(e) }
+  validate_together(app, store)
   Labeler { app, store }
 }
 

@@ -1,4 +1,7 @@
-// The developers' description of the app: its data, its modules and its features.
+// The developers' description of the app: its data, its modules and its features. The rules
+// that it has to keep are at the end, and app_checks.stet checks them.
+part app_checks
+
 import json { Json }
 import ./edition { Edition, holding_goes_by_what_is_on }
 import ./hops { Place }
@@ -61,32 +64,9 @@ pub fn App.is_third_party(self, name: Str) -> Bool {
   @modules.get(name) is some(module) and module.third_party == true
 }
 
-pub spec fn App.states_every_party(self) -> Bool {
-  every _, module in @modules { module.runs is :phone or module.third_party is not none }
-}
-
-pub spec fn App.is_valid(self) -> Bool { has_valid_steps(self) and @feeds_every_service() }
-
-pub spec fn has_valid_steps(app: App) -> Bool { app.is_well_formed() and app.is_supplied() }
-
-// With every feature and service on, each module holds all that it sends or combines.
-spec fn App.is_supplied(self) -> Bool {
-  every name, module in @modules {
-    (every send in module.sends { @supplies(name, send.data) })
-      and every combination in module.combines { @supplies(name, combination.data) }
-  }
-}
-
-spec fn App.supplies(self, module: Text, names: [Text]) -> Bool {
-  every data in names { Edition.whole(self).holds(Place { module, data }) }
-}
-
-// With every feature and service on, each service holds some data.
-spec fn App.feeds_every_service(self) -> Bool {
-  every name, module in @modules {
-    module.runs is :phone
-      or any data: Text { Edition.whole(self).holds(Place { module: name, data }) }
-  }
+// The rules for an app, in the order that app_checks.stet tries them.
+pub spec fn App.is_valid(self) -> Bool {
+  @is_well_formed() and @is_supplied() and @has_no_empty_service()
 }
 
 spec fn App.is_well_formed(self) -> Bool {
@@ -104,14 +84,22 @@ spec fn App.is_in_a_feature(self, name: Text) -> Bool {
 }
 
 spec fn App.is_valid_module(self, name: Str, module: Module) -> Bool {
-  module.purposes.is_empty() == (module.runs is :phone)
-    and (module.collects.is_empty() or module.runs is :phone)
-    and (module.third_party is none or module.runs is :outside)
+  suits_its_location(module)
     and @knows_all(module.collects)
     and (every combination in module.combines {
       @knows_all(combination.data) and if combination.makes is some(made) { @data.has(made) }
     })
     and every send in module.sends { @is_valid_send(name, send) }
+}
+
+spec fn suits_its_location(module: Module) -> Bool {
+  module.purposes.is_empty() == (module.runs is :phone)
+    and (module.collects.is_empty() or module.runs is :phone)
+    and (module.third_party is none or module.runs is :outside)
+}
+
+spec fn App.knows_all(self, names: [Text]) -> Bool {
+  every name in names { @data.has(name) }
 }
 
 spec fn App.is_valid_send(self, sender: Str, send: Send) -> Bool {
@@ -123,160 +111,27 @@ spec fn App.is_valid_send(self, sender: Str, send: Send) -> Bool {
     }
 }
 
-spec fn App.knows_all(self, names: [Text]) -> Bool {
-  every name in names { @data.has(name) }
-}
-
-// Refuses a description in which a slip, such as a misspelled name, could hide a disclosure.
-pub fn App.validate(self) fails Invalid {
-  claim succeeds == @is_valid()
-
-  validate_services(self, validate_steps(self))
-}
-
-// These two halves of `validate` aren't methods, so that the library's callers aren't offered them.
-// The first returns where data gets to with every feature and service on.
-pub fn validate_steps(app: App) -> Reach fails Invalid {
-  claim succeeds == has_valid_steps(app)
-  claim if succeeds { is_whole_reach(result, app) }
-
-  app.validate_form()
-  everything = Set.of(app.modules.keys())
-  spec whole = Edition.whole(app)
-  prove every name: Text { everything.has(name) == whole.is_on(name) }
-  proof holding_goes_by_what_is_on(whole, app, everything)
-  held = holdings(app, everything)
-  app.validate_supply(held)
-  held
-}
-
-pub fn validate_services(app: App, held: Reach) fails Invalid {
-  proved require has_valid_steps(app) and is_whole_reach(held, app)
-
-  claim succeeds == app.is_valid()
-
-  holders = Set.of(held.arrivals.map((place, _) => place.module))
-  for name, module in app.modules {
-    if module.runs is :outside and not holders.has(name) {
-      fail invalid("service '{name}' can never hold data: say which module sends it some")
-    }
+// With every feature and service on, each module holds all that it sends or combines.
+spec fn App.is_supplied(self) -> Bool {
+  every name, module in @modules {
+    (every send in module.sends { @supplies(name, send.data) })
+      and every combination in module.combines { @supplies(name, combination.data) }
   }
 }
 
-// Only a store that asks about sharing or tracking needs this.
-pub fn App.validate_parties(self) fails Invalid {
-  claim succeeds == @states_every_party()
+spec fn App.supplies(self, module: Text, names: [Text]) -> Bool {
+  every data in names { Edition.whole(self).holds(Place { module, data }) }
+}
 
-  for name, module in @modules {
-    if module.runs is :outside and module.third_party is none {
-      fail invalid(
-        "service '{name}' has to say third_party, since the store asks about sharing or tracking"
-      )
-    }
+// With every feature and service on, each service holds some data.
+spec fn App.has_no_empty_service(self) -> Bool {
+  every name, module in @modules {
+    module.runs is :phone
+      or any data: Text { Edition.whole(self).holds(Place { module: name, data }) }
   }
 }
 
-spec fn is_whole_reach(held: Reach, app: App) -> Bool {
-  every place: Place { held.has(place) == Edition.whole(app).holds(place) }
-}
-
-fn App.validate_supply(self, held: Reach) fails Invalid {
-  proved require is_whole_reach(held, self)
-
-  claim succeeds == @is_supplied()
-
-  for name, module in @modules {
-    for combination in module.combines { validate_held(held, name, "combines", combination.data) }
-    for send in module.sends { validate_held(held, name, "sends", send.data) }
-  }
-}
-
-fn validate_held(held: Reach, module: Text, verb: Str, names: [Text]) {
-  claim succeeds == every data in names { held.has(Place { module, data }) }
-
-  for data in names {
-    if not held.has(Place { module, data }) {
-      fail invalid("module '{module}' {verb} '{data}', which it can never hold")
-    }
-  }
-}
-
-fn App.validate_form(self) fails Invalid {
-  claim succeeds == @is_well_formed()
-
-  var in_features = Set<Text>()
-  for feature, names in @features {
-    invariant every name in in_features { @modules.has(name) and @is_in_a_feature(name) }
-    invariant every done, listed in @features {
-      _rest.has(done) or every name in listed { in_features.has(name) }
-    }
-
-    spec before = in_features
-    for at, name in names {
-      invariant every other: Text {
-        in_features.has(other) == (before.has(other) or names[..at].has(other))
-      }
-
-      if not @modules.has(name) {
-        fail invalid("feature '{feature}' has unknown module '{name}'")
-      }
-
-      in_features.add(name)
-    }
-  }
-
-  for name, module in @modules {
-    if module.runs is :phone and not module.always_on and not in_features.has(name) {
-      fail invalid("module '{name}' is in no feature, and isn't always on")
-    }
-
-    @validate_module(name, module) catch e { fail invalid("module '{name}' {e.message}") }
-  }
-}
-
-fn App.validate_module(self, name: Str, module: Module) {
-  claim succeeds == @is_valid_module(name, module)
-
-  match module.runs {
-    :phone => {
-      if not module.purposes.is_empty() {
-        fail invalid("runs on the phone, so it can't have purposes")
-      }
-
-      if module.third_party is not none {
-        fail invalid("runs on the phone, so it can't say third_party")
-      }
-    }
-    :outside => {
-      if module.purposes.is_empty() { fail invalid("runs outside, so it needs a purpose") }
-      if not module.collects.is_empty() {
-        fail invalid("runs outside, so it can't collect: say which module sends it that data")
-      }
-    }
-  }
-
-  @validate_names(module.collects)
-  for combination in module.combines {
-    @validate_names(combination.data)
-    if combination.makes is some(made) { @validate_names([made]) }
-  }
-
-  for send in module.sends {
-    @validate_names(send.data)
-    if not @modules.has(send.to) { fail invalid("sends to unknown module '{send.to}'") }
-    if send.to == name { fail invalid("sends to itself") }
-    step = send.unlinked_by else continue
-    if step.is_blank() { fail invalid("has to name the step that removes a link") }
-    if send.data.first_where(sent => @is_identifier(sent)) is some(identifier) {
-      fail invalid("can't unlink a message that holds the identifier '{identifier}'")
-    }
-  }
-}
-
-fn App.validate_names(self, names: [Text]) {
-  claim succeeds == @knows_all(names)
-
-  for name in names {
-    if not @data.has(name) { fail invalid("names unknown data '{name}'") }
-  }
+// A store that asks about sharing or tracking needs this too.
+pub spec fn App.states_every_party(self) -> Bool {
+  every _, module in @modules { module.runs is :phone or module.third_party is not none }
 }
