@@ -85,3 +85,24 @@ internal fn Brand.brought_services(self, app: App) -> List<Text> {
 
   brought.into_list()
 }
+
+// The edits that `drops` tries.
+
+internal fn Brand.with_features(self, features: [Text]) -> Brand { @edited(features, @services) }
+
+internal fn Brand.with_more_services(self, services: [Text]) -> Brand {
+  @edited(@features, @services + services)
+}
+
+internal fn Brand.without_feature(self, removed: Text) -> Brand {
+  @edited(@features.filter(feature => feature != removed), @services)
+}
+
+internal fn Brand.without_service(self, removed: Text) -> Brand {
+  @edited(@features, @services.filter(service => service != removed))
+}
+
+// This leaves out the declarations, which `drops` doesn't read and would copy for every try.
+fn Brand.edited(self, take features: List<Text>, take services: List<Text>) -> Brand {
+  Brand { name: @name, features, services }
+}

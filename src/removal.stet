@@ -175,15 +175,14 @@ fn outline(traced: Trace, store: Store) -> Outline {
   }
 }
 
-// Whether the brand's label would have the topic with just these features. That doesn't depend on
-// links, which are most of the cost of a trace.
-fn discloses_with(app: App, store: Store, brand: Brand, features: [Text], topic: Topic) -> Bool {
-  spec edition = Edition { app, features, services: brand.services }
+// Whether the brand's label has the topic. That doesn't depend on links, which are most of the cost
+// of a trace.
+fn discloses(app: App, store: Store, brand: Brand, topic: Topic) -> Bool {
+  spec edition = Edition.of(app, brand)
 
   claim result == edition.discloses(store, topic)
 
-  smaller = Brand { name: brand.name, features, services: brand.services }
-  enabled = smaller.enabled_modules(app)
+  enabled = brand.enabled_modules(app)
   proof holding_goes_by_what_is_on(edition, app, enabled)
   calling = calling_places(app, store, enabled, topic)
 
@@ -201,23 +200,50 @@ fn calling_places(app: App, store: Store, enabled: Set<Text>, topic: Topic) -> L
   enabled.keys().flat_map(name => store.places_for(app, name, topic))
 }
 
-fn outline_without_feature(app: App, store: Store, brand: Brand, feature: Text) -> Outline {
-  claim is_outline_of(result, Edition.of(app, brand).without([feature]), store)
+// The two kinds of entry that a brand can remove.
+type Entry = feature | service
 
-  features = brand.features.filter(other => other != feature)
-  smaller = Brand { name: brand.name, features, services: brand.services }
+spec fn edition_without(edition: Edition, entry: Entry, name: Text) -> Edition {
+  match entry {
+    :feature => edition.without([name])
+    :service => edition.without_service(name)
+  }
+}
+
+fn outline_without(app: App, store: Store, brand: Brand, entry: Entry, name: Text) -> Outline {
+  claim is_outline_of(result, edition_without(Edition.of(app, brand), entry, name), store)
+
+  smaller = match entry {
+    :feature => brand.without_feature(name)
+    :service => brand.without_service(name)
+  }
+
   outline(trace(app, smaller.enabled_modules(app)), store)
 }
 
-fn outline_without_service(app: App, store: Store, brand: Brand, service: Text) -> Outline {
-  claim is_outline_of(result, Edition.of(app, brand).without_service(service), store)
+// Tries removing each of these alone, and just once if the brand repeats it.
+fn outlines_without(
+  app: App,
+  store: Store,
+  brand: Brand,
+  entry: Entry,
+  names: [Text],
+) -> Map<Text, Outline> {
+  claim every name: Text { result.has(name) == names.has(name) }
+  claim every name, smaller in result {
+    is_outline_of(smaller, edition_without(Edition.of(app, brand), entry, name), store)
+  }
 
-  outline(trace(app, brand_without_service(brand, service).enabled_modules(app)), store)
-}
+  var outlines = Map<Text, Outline>()
+  for at, name in names {
+    invariant every other: Text { outlines.has(other) == names[..at].has(other) }
 
-fn brand_without_service(brand: Brand, service: Text) -> Brand {
-  services = brand.services.filter(other => other != service)
-  Brand { name: brand.name, features: brand.features, services }
+    if not outlines.has(name) {
+      outlines[name] = outline_without(app, store, brand, entry, name)
+    }
+  }
+
+  outlines
 }
 
 // A brand's outline, and what's left of it after each single removal, in the brand's order.
@@ -252,38 +278,12 @@ fn outlines_of(traced: Trace, store: Store, brand: Brand) -> Outlines {
   claim are_outlines_of(result, edition, store)
 
   whole = outline(traced, store)
-  var without_feature = Map<Text, Outline>(), without_service = Map<Text, Outline>()
-  for at, feature in brand.features {
-    invariant every other: Text {
-      without_feature.has(other) == brand.features[..at].has(other)
-    }
-
-    invariant every other, smaller in without_feature {
-      is_outline_of(smaller, edition.without([other]), store)
-    }
-
-    if not without_feature.has(feature) {
-      without_feature[feature] = outline_without_feature(traced.app, store, brand, feature)
-    }
+  services: [Text] = if whole.has_marks() { brand.services } else { [] }
+  Outlines {
+    whole,
+    without_feature: outlines_without(traced.app, store, brand, :feature, brand.features),
+    without_service: outlines_without(traced.app, store, brand, :service, services),
   }
-
-  if whole.has_marks() {
-    for at, service in brand.services {
-      invariant every other: Text {
-        without_service.has(other) == brand.services[..at].has(other)
-      }
-
-      invariant every other, smaller in without_service {
-        is_outline_of(smaller, edition.without_service(other), store)
-      }
-
-      if not without_service.has(service) {
-        without_service[service] = outline_without_service(traced.app, store, brand, service)
-      }
-    }
-  }
-
-  Outlines { whole, without_feature, without_service }
 }
 
 // Has an entry for each disclosure, in the label's order.
@@ -397,8 +397,7 @@ fn services_dropping(
     }
 
     prove is_within(edition.without_service(service), traced)
-    smaller = brand_without_service(brand, service)
-    if not discloses_with(cut, store, smaller, smaller.features, topic) {
+    if not discloses(cut, store, brand.without_service(service), topic) {
       dropping.push_unique(service)
     }
   }
@@ -433,7 +432,7 @@ fn joint_drop_if_listed(app: App, store: Store, brand: Brand, topic: Topic) -> S
 
   brought = brand.brought_services(app)
   if brought.is_empty() { return Set() }
-  listing = Brand { name: brand.name, features: brand.features, services: brand.services + brought }
+  listing = brand.with_more_services(brought)
   :all_of(named) = joint_drop(app, store, listing, topic, Set()) else return Set()
   Set.of(named)
 }
@@ -464,7 +463,7 @@ fn joint_drop(app: App, store: Store, brand: Brand, topic: Topic, preferred: Set
     edition.without(edition.features),
     store,
   )
-  if discloses_with(app, store, brand, kept, topic) { return :unavoidable }
+  if discloses(app, store, brand.with_features(kept), topic) { return :unavoidable }
   features = Set.of(brand.features.sorted_by(feature => preferred.has(feature))).keys()
   for at, feature in features {
     invariant not Edition { ..edition, features: kept }.discloses(store, topic)
@@ -483,7 +482,7 @@ fn joint_drop(app: App, store: Store, brand: Brand, topic: Topic, preferred: Set
     proof keeping_more_discloses_more(edition, store, topic, kept, feature)
     spec before = kept
     kept.push(feature)
-    if discloses_with(app, store, brand, kept, topic) {
+    if discloses(app, store, brand.with_features(kept), topic) {
       kept.truncate(kept.size - 1)
 
       // The feature is the one that brought the topic back.
