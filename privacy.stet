@@ -1,6 +1,7 @@
 // The library's entry point. A Labeler answers for any brand of one app, in one store's words.
 pub module
 
+import ./src/advice { is_right, is_right_stop }
 import ./src/app
 import ./src/audit { findings, is_true, says_exactly }
 import ./src/brand { any_turns_on }
@@ -13,7 +14,7 @@ import ./src/marks { earns_mark }
 import ./src/proved
 import ./src/reach
 import ./src/refusal { validate_together }
-import ./src/removal { is_right, is_right_stop, removals }
+import ./src/removal { removals }
 import ./src/trace as tracing { Trace, is_real_path, trace }
 
 // What a caller describes, and a mistake in it.
@@ -43,9 +44,9 @@ pub type How = hops.How
 pub type Place = hops.Place
 pub type Finding = audit.Finding
 pub type Problem = audit.Problem
-pub type Removal = removal.Removal
-pub type Drop = removal.Drop
-pub type Stop = removal.Stop
+pub type Removal = advice.Removal
+pub type Drop = advice.Drop
+pub type Stop = advice.Stop
 pub type Fate = fate.Fate
 
 pub type Labeler { pub readonly app: App, pub readonly store: Store }
@@ -208,7 +209,7 @@ pub proof fn taking_the_advice_works(
   removal: Removal,
   smaller: Brand,
 ) {
-  require labeler.removals(brand) returns advice and advice.has(removal)
+  require labeler.removals(brand) returns advised and advised.has(removal)
   require every feature in smaller.features { brand.features.has(feature) }
   require every service in smaller.services { brand.services.has(service) }
   require match removal.drop {
@@ -242,7 +243,7 @@ pub proof fn removing_a_named_service_works(
   gone: Text,
   smaller: Brand,
 ) {
-  require labeler.removals(brand) returns advice and advice.has(removal)
+  require labeler.removals(brand) returns advised and advised.has(removal)
   require every feature in smaller.features { brand.features.has(feature) }
   require every service in smaller.services { brand.services.has(service) }
   require removal.dropping_services.has(gone) and not smaller.services.has(gone)
@@ -265,7 +266,7 @@ pub proof fn taking_the_advice_to_stop_works(
   stop: Stop,
   smaller: Brand,
 ) {
-  require labeler.removals(brand) returns advice and advice.has(removal)
+  require labeler.removals(brand) returns advised and advised.has(removal)
   require match mark {
     :shared => removal.stop_sharing == stop
     :tracking => removal.stop_tracking == stop
