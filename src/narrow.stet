@@ -1,4 +1,5 @@
-// Cuts an app down to what matters for one topic, since a joint drop takes many traces.
+// Cuts an app down to what matters for one topic. cut_search.stet follows that topic's data many
+// times, both for a joint drop and for `services_dropping`, and this makes each time cheap.
 part proofs/narrow
 
 import graph

@@ -1,4 +1,6 @@
+import ./advice { Drop, Stop }
 import ./app { Combination, Send }
+import ./definitions { Mark }
 import ./model { World }
 import ../privacy { Labeler }
 import ./samples

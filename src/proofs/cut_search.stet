@@ -1,6 +1,6 @@
 // Why the advice on dropping is right. Most of it rests on more modules never meaning fewer
 // disclosures.
-part of removal
+part of cut_search
 
 // The feature turns on none of this app's modules, as can happen once it's cut down.
 spec fn is_idle(app: App, feature: Text) -> Bool {
