@@ -13,7 +13,6 @@ import ./src/fate { fates }
 import ./src/hops
 import ./src/label { derive }
 import ./src/marks { earns_mark }
-import ./src/proved
 import ./src/reach
 import ./src/refusal { validate_together }
 import ./src/removal { removals }
@@ -145,7 +144,7 @@ pub fn Labeler.label(self, brand: Brand) -> Label fails Invalid {
   } by {
     if is_real_path(@app, enabled, path, place) {
       // The search follows the path a hop at a time.
-      proved.every_real_path_is_followed(traced, path, place)
+      tracing.every_real_path_is_followed(traced, path, place)
     }
   }
 

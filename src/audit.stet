@@ -1,4 +1,6 @@
 // Compares what a client has declared to a store with the label that the app calls for.
+part proofs/audit
+
 import json { Json }
 import ./definitions { Mark, Store, Topic }
 import ./label { Disclosure, Label }
@@ -192,23 +194,4 @@ spec fn answers_wrongly(
 
 spec fn is_about(declaration: Declaration, topic: Topic) -> Bool {
   declaration.data_type == topic.data_type and declaration.purpose == topic.purpose
-}
-
-proof fn exact_means_no_finding(label: Label, store: Store, declared: [Declaration]) {
-  claim says_exactly(label, store, declared)
-    == every finding: Finding { not is_true(label, store, declared, finding) }
-
-  if every finding: Finding { not is_true(label, store, declared, finding) } {
-    prove every topic: Topic {
-      not is_true(label, store, declared, Finding { topic, problem: :missing })
-        and not is_true(label, store, declared, Finding { topic, problem: :missing_link })
-        and not is_true(label, store, declared, Finding { topic, problem: :needless })
-        and not is_true(label, store, declared, Finding { topic, problem: :needless_link })
-        and not is_true(label, store, declared, Finding { topic, problem: :missing_sharing })
-        and not is_true(label, store, declared, Finding { topic, problem: :needless_sharing })
-        and not is_true(label, store, declared, Finding { topic, problem: :missing_tracking })
-        and not is_true(label, store, declared, Finding { topic, problem: :needless_tracking })
-        and not is_true(label, store, declared, Finding { topic, problem: :repeated })
-    }
-  }
 }

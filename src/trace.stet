@@ -1,6 +1,8 @@
 // Follows data through a brand's enabled modules: first where it gets to, and then where it's
 // linked to a person.
-import ./app { App }
+part proofs/trace
+
+import ./app { App, Combination, Send }
 import ./hops { Hop, Place, is_described, removes_link }
 import ./inboxes { inboxes_of }
 import ./reach { Reach, Route, search }

@@ -1,4 +1,4 @@
-import ./app { Combination, Module, Send }
+import ./app { Module }
 import ./brand { Brand }
 import ./model
 import ./samples

@@ -1,9 +1,6 @@
-// The rules, worded on the developers' own description, so that they don't rest on how it's cut
-// into hops.
-import ./app { Combination, Send }
-import ./hops { Hop, Place }
-import ./reach { Route }
-import ./trace { Trace, is_real_path }
+// The rules for paths and links, worded on the developers' own description, so that they don't rest
+// on how it's cut into hops.
+part of trace
 
 pub proof fn disabled_modules_hold_nothing(traced: Trace, place: Place) {
   require not traced.enabled.has(place.module)
@@ -47,14 +44,11 @@ pub proof fn links_survive_a_send(
   from = Place { module, data }
   to = Place { module: send.to, data }
   if send.unlinked_by is some(step) {
-    prove hops.is_described(traced.app, Hop { from, to, how: :sent_unlinked(step) })
+    prove is_described(traced.app, Hop { from, to, how: :sent_unlinked(step) })
   } else {
-    prove hops.is_described(traced.app, Hop { from, to, how: :sent })
-    prove data == other or hops.is_described(traced.app, Hop {
-      from: Place { module, data: other },
-      to,
-      how: :sent_with,
-    })
+    prove is_described(traced.app, Hop { from, to, how: :sent })
+    prove data == other
+      or is_described(traced.app, Hop { from: Place { module, data: other }, to, how: :sent_with })
   }
 }
 
@@ -75,7 +69,7 @@ pub proof fn a_message_is_joined_at_its_receiver(
   claim traced.is_linked(Place { module: send.to, data })
 
   links_survive_a_send(traced, module, send, data, other)
-  prove data == other or hops.is_described(traced.app, Hop {
+  prove data == other or is_described(traced.app, Hop {
     from: Place { module: send.to, data: other },
     to: Place { module: send.to, data },
     how: :sent_together(module),
@@ -100,7 +94,7 @@ pub proof fn a_message_is_joined_at_the_service_that_sends_it(
   claim traced.is_linked(Place { module, data })
 
   links_survive_a_send(traced, module, send, data, other)
-  prove data == other or hops.is_described(traced.app, Hop {
+  prove data == other or is_described(traced.app, Hop {
     from: Place { module, data: other },
     to: Place { module, data },
     how: :sent_together_to(send.to),
@@ -125,9 +119,9 @@ pub proof fn links_survive_a_combination(
   from = Place { module, data: other }
   to = Place { module, data }
   prove if combination.makes == data {
-    hops.is_described(traced.app, Hop { from, to, how: :made })
+    is_described(traced.app, Hop { from, to, how: :made })
   } else {
-    data == other or hops.is_described(traced.app, Hop { from, to, how: :joined })
+    data == other or is_described(traced.app, Hop { from, to, how: :joined })
   }
 }
 
@@ -147,6 +141,6 @@ pub proof fn an_identifier_links_its_parts(
 
   from = Place { module, data: made }
   to = Place { module, data: part }
-  prove hops.is_described(traced.app, Hop { from: to, to: from, how: :made })
-  prove made == part or hops.is_described(traced.app, Hop { from, to, how: :joined })
+  prove is_described(traced.app, Hop { from: to, to: from, how: :made })
+  prove made == part or is_described(traced.app, Hop { from, to, how: :joined })
 }
