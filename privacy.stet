@@ -99,19 +99,6 @@ pub fn Labeler.label(self, brand: Brand) -> Label fails Invalid {
     }
   }
 
-  // Every real path that the store asks about has a disclosure.
-  claim if succeeds {
-    every path: Route {
-      every place: Place {
-        every topic: Topic {
-          if is_real_path(@app, enabled, path, place) and @store.calls_for(@app, place, topic) {
-            result.has(topic)
-          }
-        }
-      }
-    }
-  }
-
   // A topic is listed just if a path calls for it, and is linked just if a chain from an identifier
   // does.
   claim if succeeds {
@@ -137,16 +124,6 @@ pub fn Labeler.label(self, brand: Brand) -> Label fails Invalid {
 
   traced = @trace(brand)
   proof a_trace_is_exact(edition, traced)
-  prove every path: Route {
-    every place: Place {
-      if is_real_path(@app, enabled, path, place) { traced.holds(place) }
-    }
-  } by {
-    if is_real_path(@app, enabled, path, place) {
-      // The search follows the path a hop at a time.
-      tracing.every_real_path_is_followed(traced, path, place)
-    }
-  }
 
   // The paths call for a mark just if some place in the trace earns it.
   prove every topic: Topic {

@@ -8,7 +8,7 @@ import ./definitions { Store, Topic }
 import ./edition { Edition }
 import ./hops { Hop, Place, is_described }
 import ./reach { Route }
-import ./trace { Trace, is_real_path }
+import ./trace { Trace, every_real_path_is_followed, is_real_path }
 
 // Keeps what moves the topic's data and whatever that's made from. That data gets to the same
 // places as before, but its links may be lost.

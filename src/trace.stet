@@ -70,7 +70,7 @@ pub fn holdings(app: App, enabled: Set<Text>) -> Reach {
     prove every path: Route {
       if is_real_path(app, enabled, path, place) { result.has(place) }
     } by {
-      prove every count in 0..=path.hops.size { result.has(path.place_after(count)) }
+      a_search_walks_the_path(result, app, enabled, path, place)
     }
   }
 

@@ -27,25 +27,21 @@ pub proof fn a_trace_is_exact(edition: Edition, traced: Trace) {
   claim every place: Place { traced.holds(place) == edition.holds(place) }
   claim every place: Place { traced.is_linked(place) == edition.is_linked(place) }
 
+  holding_goes_by_what_is_on(edition, traced.app, traced.enabled)
   prove every place: Place { traced.holds(place) == edition.holds(place) } by {
-    holds_agrees(edition, traced, place)
+    if traced.holds(place) {
+      prove is_real_path(traced.app, traced.enabled, traced.path_to(place), place)
+    }
+
+    prove every path: Route {
+      if is_real_path(traced.app, traced.enabled, path, place) { traced.holds(place) }
+    } by {
+      every_real_path_is_followed(traced, path, place)
+    }
   }
 
   prove every place: Place { traced.is_linked(place) == edition.is_linked(place) } by {
     is_linked_agrees(edition, traced, place)
-  }
-}
-
-proof fn holds_agrees(edition: Edition, traced: Trace, place: Place) {
-  require edition.is_traced_by(traced)
-
-  claim traced.holds(place) == edition.holds(place)
-
-  if traced.holds(place) { prove edition.has_path(traced.path_to(place), place) }
-  prove every path: Route {
-    if edition.has_path(path, place) { traced.holds(place) }
-  } by {
-    every_real_path_is_followed(traced, path, place)
   }
 }
 

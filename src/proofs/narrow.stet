@@ -23,9 +23,15 @@ proof fn a_cut_keeps_the_topic(
   require store.data_types.get(topic.data_type) is some(wanted)
     and every data in wanted { needed.has(data) }
 
-  claim every edition: Edition {
+  claim keeps_the_topic(cut, traced, store, topic)
+
+  // The two apps hold the same data in each place that calls for the topic.
+  prove every edition: Edition {
     if is_within(edition, traced) {
-      Edition { ..edition, app: cut }.discloses(store, topic) == edition.discloses(store, topic)
+      every place: Place {
+        (Edition { ..edition, app: cut }.holds(place) and store.calls_for(cut, place, topic))
+          == (edition.holds(place) and store.calls_for(edition.app, place, topic))
+      }
     }
   } by {
     small = Edition { ..edition, app: cut }
@@ -38,11 +44,6 @@ proof fn a_cut_keeps_the_topic(
       prove every path: Route { small.has_path(path, place) == edition.has_path(path, place) } by {
         a_cut_keeps_the_path(cut, traced, needed, edition, path, place)
       }
-    }
-
-    prove every place: Place {
-      (small.holds(place) and store.calls_for(cut, place, topic))
-        == (edition.holds(place) and store.calls_for(edition.app, place, topic))
     }
   }
 }
@@ -76,17 +77,9 @@ proof fn a_cut_keeps_the_path(
     all_of_the_path_is_needed(needed, path, end)
     prove edition.has_path(path, end)
     prove is_real_path(traced.app, traced.enabled, path, end)
-    all_of_the_path_is_held(traced, path, end)
+    every_real_path_is_followed(traced, path, end)
     prove small.has_path(path, end)
   }
-}
-
-proof fn all_of_the_path_is_held(traced: Trace, path: Route, end: Place) {
-  require is_real_path(traced.app, traced.enabled, path, end)
-
-  claim traced.holds(path.start) and every hop in path.hops { traced.holds(hop.from) }
-
-  prove every count in 0..=path.hops.size { traced.holds(path.place_after(count)) }
 }
 
 proof fn all_of_the_path_is_needed(needed: Set<Text>, path: Route, end: Place) {

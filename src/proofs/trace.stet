@@ -12,8 +12,27 @@ pub proof fn every_real_path_is_followed(traced: Trace, path: Route, end: Place)
   require is_real_path(traced.app, traced.enabled, path, end)
 
   claim traced.holds(end)
+  claim traced.holds(path.start) and every hop in path.hops { traced.holds(hop.from) }
 
-  prove every count in 0..=path.hops.size { traced.holds(path.place_after(count)) }
+  a_search_walks_the_path(traced.held, traced.app, traced.enabled, path, end)
+}
+
+// This speaks of the search alone, since `holdings` needs it before there's a trace.
+proof fn a_search_walks_the_path(
+  held: Reach,
+  app: App,
+  enabled: Set<Text>,
+  path: Route,
+  end: Place,
+) {
+  require is_real_path(app, enabled, path, end) and held.has(path.start)
+  require every hop: Hop {
+    if held.has(hop.from) and is_real_move(app, enabled, hop) { held.has(hop.to) }
+  }
+
+  claim held.has(end) and every hop in path.hops { held.has(hop.from) }
+
+  prove every count in 0..=path.hops.size { held.has(path.place_after(count)) }
 }
 
 pub proof fn identifiers_are_linked(traced: Trace, place: Place) {
