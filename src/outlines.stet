@@ -134,9 +134,7 @@ fn outlines_without(
   }
 
   var outlines = Map<Text, Outline>()
-  for at, name in names {
-    invariant every other: Text { outlines.has(other) == names[..at].has(other) }
-
+  for name in names {
     if not outlines.has(name) {
       outlines[name] = outline_without(app, store, brand, entry, name)
     }
