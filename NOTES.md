@@ -39,7 +39,7 @@
 - Services may combine data and send it on, to each other or to the phone. They can't collect.
 - A send or a combination works on whichever of its data the module holds, so a message has only what
   its sender holds for this brand, whatever the receiver gets from others. One part is enough to make
-  new data, which is linked if any part is. Plain data that's made passes no link back to its parts.
+  new data.
 - Order within a module doesn't count: data that's linked there is linked in all that it sends,
   apart from sends with `unlinked_by`. Links don't travel upstream.
 - Unlinked data is linked again if it's later joined to linked data.
@@ -53,11 +53,8 @@
   then a message that comes in, and then one that goes out.
 - A disclosure's findings come in this order: links, sharing, tracking, `repeated`. Each is listed
   if any of its declarations is wrong in that way.
-- `drops` names features and then services, each once, in the brand's order.
-
-### Advice
-- To end a link, or to stop sharing or tracking, `drops` tries only single removals. When it tries
-  removing a service, it keeps every feature.
+- `drops` names features and then services, each once, in the brand's order. That order can also
+  decide which features it names together, if several sets would do.
 
 ### Declarations
 - Names have to match exactly. A brand with no declarations under the store's name has declared nothing.

@@ -1,36 +1,81 @@
 # Branded app privacy labels
 
-A library in Stet, with a small command. It follows data through the modules that each brand of an
-app enables, derives that brand's privacy label with a path for every disclosure, checks what the
-client declared, and names the features whose removal would drop a disclosure. Where a store asks, it
-also says what's shared with other companies and what's used to track people.
+An agency ships one app under many clients' brands, each with its own features and outside services.
+An app store wants a privacy label for every brand. This library, written in Stet and with a small
+command, works that label out from the developers' description of the app. It also checks what each
+client has declared, and says what a client could remove to have less to disclose.
+
+A label is a list of *disclosures*. Each says that one type of data leaves the phone for one purpose,
+and whether it's *linked*, which means that it can be tied to a person. An identifier, such as an
+account's number, is linked, and so is any data that's joined to one.
 
 ## Run it
 
+Build the command in this folder:
+
     stet build src/labels/main.stet -o tmp/labels
-    tmp/labels label examples/app.json examples/store.json examples/brands/*.json
-    tmp/labels check examples/app.json examples/store.json examples/brands/*.json
 
-| Command | Prints, for each brand |
-|-|-|
-| `label` | each data type and purpose, whether it's linked to a person, shared or tracking, and the paths behind that |
-| `check` | declarations that are missing, needless or repeated, and links, sharing and tracking that are missing or needless |
-| `drops` | the features to remove to drop each disclosure, or to end its link, the services to remove if it stays even with no features, and the features or services to remove to stop its sharing or tracking |
-| `trace` | whether each kind of data leaves the phone, and where it's linked |
+It reads three kinds of JSON file: the app, the store's definitions, and one or more brands. `label`
+prints each brand's disclosures, with the path by which the data leaves the phone:
 
-The exit code is 0, or 1 if `check` found something, 2 for bad input and 3 if output was lost.
-The second example prints, in part:
+    $ tmp/labels label examples/app.json examples/store.json examples/brands/bakery.json
+    Piekarnia Żuraw (App Store)
+      Precise Location
+        App Functionality, not linked
+          path: gps collects position; gps sends position to maps
+      Crash Data
+        App Functionality, not linked
+          path: shell collects crashes; shell sends crashes to crash_desk
 
+`check` compares the label with what the client declared. This pharmacy left out one disclosure, didn't
+say that another is linked, and declared a third that it needn't have:
+
+    $ tmp/labels check examples/app.json examples/store.json examples/brands/pharmacy.json
     Apteka Pod Lipą (App Store)
+      missing: Purchase History for Analytics
+        path: basket collects orders; basket sends orders to events; events sends orders to metrics, unlinked by daily totals
       missing link: Product Interaction for Analytics
         path: shell collects taps; shell sends taps to events; events sends taps to metrics
         link: login collects account_id; login sends account_id to events; events joins account_id to taps; events sends taps to metrics
       needless: Photos or Videos for App Functionality
 
+`drops` says which features to remove to drop each disclosure, or to end its link. If a disclosure
+stays even with no features, it names the services whose removal would drop it:
+
+    $ tmp/labels drops examples/app.json examples/store.json examples/brands/pharmacy.json
+    Apteka Pod Lipą (App Store)
+      Email Address for App Functionality
+        to drop it, remove accounts
+      User ID for App Functionality
+        to drop it, remove accounts
+      Purchase History for Analytics
+        to drop it, remove shop and delivery together
+      Purchase History for App Functionality
+        to drop it, remove shop and delivery together
+        to unlink it, remove accounts
+      Product Interaction for Analytics
+        it stays even with no features
+        to drop it, remove service metrics
+        to unlink it, remove accounts
+      Crash Data for App Functionality
+        it stays even with no features
+
+`trace` says whether each kind of data leaves the phone, and where it's linked:
+
+    $ tmp/labels trace examples/app.json examples/store.json examples/brands/bakery.json
+    Piekarnia Żuraw (App Store)
+      taps: stays on the phone; never linked
+      crashes: held outside by crash_desk; never linked
+      position: held outside by maps; never linked
+      camera_frames: stays on the phone; never linked
+
+The exit code is 0, or 1 if `check` found something, 2 for bad input and 3 if output was lost.
+
 ## The three files
 
-**The app** ([example](examples/app.json)) has `data`, each an `identifier` or `plain`; `modules`;
-and `features`, which each list the phone modules and the services that they turn on. A module has:
+**The app** ([example](examples/app.json)) has three parts. Its `data` names each kind of data, and
+says whether it's an `identifier` or `plain`. Its `modules` are the parts of the app on the phone, and
+the outside services. Its `features` each list the modules that they turn on. A module has these fields:
 
 | Field | Meaning |
 |-|-|
@@ -39,27 +84,37 @@ and `features`, which each list the phone modules and the services that they tur
 | `purposes` | what a service uses all of its data for |
 | `third_party` | true if a service is another company, using the data for itself, and false if it isn't |
 | `collects` | the data that a module on the phone gathers |
-| `combines` | groups of `data` that it joins. A group's `makes` names new data that's made from it. If that's an identifier, it's joined to its parts |
-| `sends` | messages, each with its `data` and the module that it goes `to`. A message is joined at its receiver: if any of its data is linked there, all of it is. A service's message is joined at that service too, unless its receiver is off. `unlinked_by` names a step that removes the link, and such a message joins nothing |
+| `combines` | groups of `data` that it joins. A group's `makes` names new data that's made from it |
+| `sends` | messages, each with its `data`, the module that it goes `to`, and perhaps an `unlinked_by` |
 
 An app is refused if a send or a combination lists data that its module wouldn't hold even with every
 feature and service on, or if a service would then hold no data at all. That usually means that a
 `collects` or a send was forgotten. Data that only some brands supply is fine, and so is a service that
 gets nothing in just some brands.
 
-A description can't say whether a shared value, such as a timestamp, really ties two messages
-together, so we take it that it does. If one message has an account with a `timestamp`, and another
-to the same receiver has a `timestamp` with a position, the position is linked. Where it doesn't tie
-them, give each use its own name, such as `login_time` and `fix_time`, or write separate sends.
-
 **The store** ([example](examples/store.json)) has a `name`, and lists the app's data under its
 `data_types` and the app's purposes under its `purposes`. What it doesn't ask about goes in
 `exempt_data` or `exempt_purposes`. It's refused if it names data that the app lacks, or a purpose
-that none of the app's services has, so give a type that the app has no use for an empty list. The
-example is made up, and isn't any real store's rules.
+that none of the app's services has, so give a type that the app has no use for an empty list. A service
+*calls for* a disclosure if it holds data of that type and has that purpose.
 
 **A brand** ([example](examples/brands/pharmacy.json)) has a `name`, its `features`, its outside
 `services`, and what the client `declared`, under each store's name.
+
+## When data is linked
+
+An identifier is linked wherever it's held. A link spreads to other data in these ways, and no others:
+
+- **Sending.** Linked data is still linked when it arrives, and so is the rest of its message.
+- **At a receiver.** If any of a message's data is linked at its receiver, however that came about, all
+  of it is linked there. The receiver may be on the phone or outside.
+- **At a sender.** If any of a service's message is linked in that service, all of it is linked there,
+  unless the receiver is off. That doesn't go for a message from a module on the phone.
+- **Combining.** If any data in a group is linked, so is the rest, and so is what the group makes. If
+  the group makes an identifier, its parts are linked.
+
+A message with `unlinked_by` carries no link, and joins nothing at either end. That field names the step
+that removes the link, such as `"daily totals"`. Such a message can't have an identifier in it.
 
 ## A feature can bring its services
 
@@ -68,7 +123,7 @@ that for every brand at once, add the service to the feature in examples/app.jso
 
     "delivery": ["basket", "gps", "maps"]
 
-Each brand with delivery then has maps, and `check` tells the pharmacy:
+Each brand with delivery then has maps, and `check` gives the pharmacy one more finding:
 
     missing: Precise Location for App Functionality
       path: gps collects position; gps sends position to maps
@@ -96,31 +151,35 @@ ask. These lines are from the app, the store and the brand in [examples/tracking
 
 A disclosure is *shared* if any service that calls for it is a third party, linked or not. It's
 *tracking* if its purpose is a tracking purpose, and its data is linked in a third party that calls for
-it. Being linked in one service and shared with another isn't enough. `label` prints, in part:
+it. Being linked in one service and shared with another isn't enough. `label` prints these two *marks*
+with their evidence:
 
+    $ tmp/labels label examples/tracking/app.json examples/tracking/store.json examples/tracking/brand.json
     B (S)
       Location
         Ads, linked, shared, tracking
+          path: gps collects position; gps sends position to backend
+          link: login collects account_id; login sends account_id to backend; backend joins account_id to position
           shared: gps collects position; gps sends position to backend; backend sends position to network
           tracking: gps collects position; gps sends position to backend; backend sends position to network
           tracking link: login collects account_id; login sends account_id to backend; backend joins account_id to position; backend sends position to network
+        Functionality, linked
+          path: gps collects position; gps sends position to backend
+          link: login collects account_id; login sends account_id to backend; backend joins account_id to position
       Used to track: Location
 
-And `drops` adds:
+`check` reports sharing and tracking that are missing or needless, and `drops` says how to stop them:
 
-    to stop sharing, remove finder or service network
-    to stop tracking, remove accounts or finder or service network
-
-We go by a third party's stated purposes, and can't know what it really does with the data.
-
-## Limits
-
-In each of these ways, a label can say less than you'd expect:
-
-- A send to a service that's off is ignored without a warning.
-- Data that's sent apart to one company isn't linked, unless the description joins it there.
-- Made data is disclosed as its own type alone.
-- We trust `plain` and `unlinked_by`, so a hashed identifier must be described as an `identifier`.
+    $ tmp/labels drops examples/tracking/app.json examples/tracking/store.json examples/tracking/brand.json
+    B (S)
+      Location for Ads
+        to drop it, remove finder
+        to unlink it, remove accounts
+        to stop sharing, remove finder or service network
+        to stop tracking, remove accounts or finder or service network
+      Location for Functionality
+        to drop it, remove finder
+        to unlink it, remove accounts
 
 ## The library
 
@@ -202,23 +261,44 @@ A label is a map keyed by data type and purpose, so it can't list a pair twice.
 
 ## What's only tested
 
-- Reading the files, and refusing fields that are unknown, missing or given twice.
-- All that's printed, the exit codes, and that a refusal's reason names a slip that's really there.
-- The order of labels, findings and advice, that a path is a shortest one and goes to the nearest
-  service, and that a line of `drops` or `trace` repeats no name.
-- Which set `drops` names if several would do: the one for a brand that lists what its features bring,
-  wherever that's right for this brand too.
-- Speed. For forty brands of an app with 330 modules, `drops` takes about 2 seconds, and the other
-  commands under a tenth of one. If the store asks about sharing and tracking, it's about 3 seconds,
-  and a tenth. test/agency.py prints those times, and sets no limit on them. Time grows with the
-  square of a message's size, and for `drops`, of the number of features. With 60 features, and 80
-  kinds of data in a message to each of 30 services, `drops` takes 2 seconds a brand. If anything is
-  shared or tracking, it also follows the data once more for each of the brand's services.
-  If each feature brings a service too, the forty brands' `drops` takes about 5 seconds.
+- The tests cover reading the files, and refusing fields that are unknown, missing or given twice.
+- They cover all that's printed, the exit codes, and that a refusal's reason names a slip that's really
+  there.
+- They check the order of labels, findings and advice, that a path is a shortest one and goes to the
+  nearest service, and that a line of `drops` or `trace` repeats no name.
+- They check which set `drops` names if several would do. It's the one for a brand that lists what its
+  features bring, wherever that's right for this brand too.
+- test/agency.py runs the largest inputs and prints their times, but sets no limit on them.
   test/brought_speed.py checks, on four apps that make data from other data, that `drops` takes at most
   about twice as long for brought services as for listed ones.
 
-Nothing can check that the description matches what the app really does. A forgotten `collects` is
+## Limits
+
+**Nothing can check that the description matches what the app really does.** A forgotten `collects` is
 caught only if nothing else could bring that data to the module, and the module sends or combines it.
 A forgotten send is caught only if that leaves a service with no data at all, or a later step without
-its data.
+its data. The example store is made up, and isn't any real store's rules.
+
+**A label can say less than you'd expect,** in each of these ways:
+
+- A send to a service that's off is ignored without a warning.
+- Data that's sent apart to one company isn't linked, unless the description joins it there.
+- Made data is disclosed as its own type alone, and not as the data that it's made from.
+- We trust `plain` and `unlinked_by`, so a hashed identifier must be described as an `identifier`.
+- We go by a third party's stated purposes, and can't know what it really does with the data.
+
+**A label can also say more.** A description can't say whether a shared value, such as a timestamp,
+really ties two messages together, so we take it that it does. If one message has an account with a
+`timestamp`, and another to the same receiver has a `timestamp` with a position, the position is linked.
+Where it doesn't tie them, give each use its own name, such as `login_time` and `fix_time`, or write
+separate sends.
+
+**`drops` doesn't give every remedy.** If it names several features together, none of them can be spared,
+but a smaller set may exist. To end a link, or to stop sharing or tracking, it tries only single removals.
+
+**`drops` is the slow command.** For forty brands of an app with 330 modules, it takes about 2 seconds,
+and the other commands under a tenth of one. If the store asks about sharing and tracking, it's about 3
+seconds, and a tenth. If each feature brings a service too, `drops` takes about 5 seconds. Time grows
+with the square of a message's size, and for `drops`, of the number of features. With 60 features, and 80
+kinds of data in a message to each of 30 services, `drops` takes 2 seconds a brand. If anything is shared
+or tracking, it also follows the data once more for each of the brand's services.
